@@ -1,0 +1,81 @@
+// What an order asks of its steps, and what it means for a schedule to meet that.
+
+// About 1,900 years, which keeps any sum along a chain far from overflowing.
+pub const max_minutes = 1_000_000_000
+
+pub type Minutes = Int where -max_minutes <= it <= max_minutes
+
+// Something that has a time. Clock times are counted from the midnight that begins the order's
+// first day, so a step's hours are just a gap between that midnight and the step.
+pub type Point = midnight | step(Size)
+
+// `to` happens between `least` and `most` minutes after `from`. The line that stated it tells it
+// apart from an earlier requirement of the same name.
+pub data Requirement {
+  name: Text,
+  line: Size,
+  from: Point,
+  to: Point,
+  least: Minutes?,
+  most: Minutes?,
+}
+
+// One side of the requirement on `line`: `to` happens at least `minutes` after `from`. An upper
+// limit points backward, so "pack at most 45m after pick" is "pick at least -45m after pack".
+pub data Link { line: Size, from: Point, to: Point, minutes: Minutes }
+
+// A schedule lists the minute at which each step happens.
+pub spec fn time_of(schedule: [Int], point: Point) -> Int {
+  match point {
+    :midnight => 0
+    :step(step) => schedule.get(step) else 0
+  }
+}
+
+pub spec fn Requirement.is_met(self, schedule: [Int]) -> Bool {
+  gap = time_of(schedule, @to) - time_of(schedule, @from)
+  (if @least is some(least) { least <= gap }) and (if @most is some(most) { gap <= most })
+}
+
+pub spec fn is_workable(schedule: [Int], requirements: [Requirement]) -> Bool {
+  every requirement in requirements { requirement.is_met(schedule) }
+}
+
+pub spec fn Link.is_met(self, schedule: [Int]) -> Bool {
+  time_of(schedule, @from) + @minutes <= time_of(schedule, @to)
+}
+
+pub fn Requirement.lower_link(self) -> Link? {
+  Link { line: @line, from: @from, to: @to, minutes: try @least }
+}
+
+pub fn Requirement.upper_link(self) -> Link? {
+  Link { line: @line, from: @to, to: @from, minutes: -(try @most) }
+}
+
+pub fn Requirement.gives(self, link: Link) -> Bool {
+  claim every schedule: [Int] {
+    if result and @is_met(schedule) { link.is_met(schedule) }
+  }
+
+  @lower_link() == link or @upper_link() == link
+}
+
+pub spec fn is_given(link: Link, requirements: [Requirement]) -> Bool {
+  any requirement in requirements { requirement.gives(link) }
+}
+
+// All that one step's system is told: its own times, and its gaps to other steps.
+pub fn local_links(step: Size, requirements: [Requirement]) -> List<Link> {
+  claim every link in result { is_given(link, requirements) }
+  claim every link in result { link.from == :step(step) or link.to == :step(step) }
+
+  var links = List<Link>()
+  for requirement in requirements {
+    if requirement.from != :step(step) and requirement.to != :step(step) { continue }
+    if requirement.lower_link() is some(link) { links.push(link) }
+    if requirement.upper_link() is some(link) { links.push(link) }
+  }
+
+  links
+}
