@@ -43,8 +43,6 @@ pub fn Chain.conflict_at(self, point: Point) -> Conflict? {
     every link in conflict.chain.links { @links.has(link) }
   }
 
-  claim if @from == point and @to == point and @minutes > 0 { result is not none }
-
   first = try @links.find_where(link => link.from == point)
   last = try @links.find_last_where(link => link.to == point)
   if last < first { return none }
@@ -54,6 +52,20 @@ pub fn Chain.conflict_at(self, point: Point) -> Conflict? {
   if minutes <= 0 { return none }
 
   Conflict { chain: Chain { from: point, to: point, minutes, links } }
+}
+
+// Blames a smaller loop inside this one, if that's enough, so that no bystander is listed.
+pub fn Conflict.within(whole: Chain) -> Conflict {
+  require whole.from == whole.to and whole.minutes > 0
+  claim every link in result.chain.links { whole.links.has(link) }
+
+  var reached = Set<Point>()
+  for link in whole.links {
+    if reached.has(link.to) and whole.conflict_at(link.to) is some(conflict) { return conflict }
+    reached.add(link.to)
+  }
+
+  Conflict { chain: whole }
 }
 
 // A schedule that meets each of a chain's links meets the bound that they add up to.

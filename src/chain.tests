@@ -24,3 +24,8 @@ test "a conflict leaves out the links before and after its loop" {
     and conflict.chain.minutes == 5
   expect chain.conflict_at(:step(each(0, 2, 3, 4))) is none
 }
+
+test "an inner loop takes the blame only if it's a conflict by itself" {
+  expect Conflict.within(hops([(5, 1), (20, 2), (-15, 1), (-6, 0)])).chain.links.size == 2
+  expect Conflict.within(hops([(7, 1), (20, 2), (-20, 1), (-6, 0)])).chain.links.size == 4
+}

@@ -1,0 +1,116 @@
+// Tightening: what a step concludes from its own requirements and from what its neighbors report.
+import ./chain { Chain, Conflict, bound_holds }
+import ./requirement { Link, Point, time_of }
+
+// The times that are still possible for one step. `opening` leads from midnight to the step, and
+// `closing` leads back.
+pub type Window { pub readonly opening: Chain, pub readonly closing: Chain }
+  claim @opening.from == :midnight and @opening.to == @closing.from and @closing.to == :midnight
+  claim @opening.minutes + @closing.minutes <= 0
+
+pub type Finding = window(Window) | conflict(Conflict)
+
+pub fn Window.point(self) -> Point { @opening.to }
+pub fn Window.earliest(self) -> Int { @opening.minutes }
+pub fn Window.latest(self) -> Int { -@closing.minutes }
+
+pub spec fn Finding.cites(self, link: Link) -> Bool {
+  match self {
+    :window(window) => window.opening.links.has(link) or window.closing.links.has(link)
+    :conflict(conflict) => conflict.chain.links.has(link)
+  }
+}
+
+// A conflict concerns every step.
+pub spec fn Finding.concerns(self, step: Size) -> Bool {
+  if self is :window(window) { window.point() == :step(step) }
+}
+
+// What a step knows before it has heard from anyone.
+pub fn Finding.alone(step: Size, links: [Link]) -> Finding {
+  claim result.concerns(step)
+  claim every link: Link {
+    if result.cites(link) { links.has(link) }
+  }
+
+  opening = tightest(links, :midnight, :step(step)) else panic("every step has an opening time")
+  closing = tightest(links, :step(step), :midnight) else panic("every step has a closing time")
+  judge(Chain.of(opening), Chain.of(closing))
+}
+
+// Takes in a neighbor's finding, through whichever of `links` join the two steps.
+pub fn Finding.tighten(edit self, heard: Finding, links: [Link]) {
+  claim every step: Size {
+    if (old self).concerns(step) { @concerns(step) }
+  }
+
+  claim every link: Link {
+    if @cites(link) {
+      (old self).cites(link) or heard.cites(link) or links.has(link)
+    }
+  }
+
+  match heard {
+    :conflict(_) => if self is :window(_) { self = heard }
+    :window(theirs) => for link in links {
+      :window(mine) = self else return
+      if mine.across(link, theirs) is some(tighter) { self = tighter }
+    }
+  }
+}
+
+// What's left of this window, given a neighbor's and a link. It's none if that takes nothing away.
+fn Window.across(self, link: Link, theirs: Window) -> Finding? {
+  claim if result is some(:window(window)) { window.point() == @point() }
+
+  claim every cited: Link {
+    if result is some(finding) and finding.cites(cited) {
+      cited == link or Finding.window(self).cites(cited) or Finding.window(theirs).cites(cited)
+    }
+  }
+
+  leads_here = link.from == theirs.point() and link.to == @point()
+  if leads_here and theirs.earliest() + link.minutes > @earliest() {
+    return judge(theirs.opening.then(Chain.of(link)), @closing)
+  }
+
+  leads_there = link.from == @point() and link.to == theirs.point()
+  if leads_there and theirs.latest() - link.minutes < @latest() {
+    return judge(@opening, Chain.of(link).then(theirs.closing))
+  }
+
+  none
+}
+
+// Decides whether two bounds leave a window.
+fn judge(opening: Chain, closing: Chain) -> Finding {
+  require opening.from == :midnight and opening.to == closing.from and closing.to == :midnight
+  claim if result is :window(window) { window.opening == opening and window.closing == closing }
+  claim every link: Link {
+    if result.cites(link) { opening.links.has(link) or closing.links.has(link) }
+  }
+
+  // A bound that left this step and came back tighter would keep going round until the hours ran
+  // out. The gaps that it went through contradict each other, whatever the hours are.
+  if opening.conflict_at(opening.to) is some(conflict) { return :conflict(conflict) }
+  if closing.conflict_at(closing.from) is some(conflict) { return :conflict(conflict) }
+  if opening.minutes + closing.minutes <= 0 { return :window(Window { opening, closing }) }
+
+  :conflict(Conflict.within(opening.then(closing)))
+}
+
+fn tightest(links: [Link], from: Point, to: Point) -> Link? {
+  claim if result is some(link) { links.has(link) and link.from == from and link.to == to }
+
+  links.filter(link => link.from == from and link.to == to).max_by(link => link.minutes)
+}
+
+// A window keeps the minute of any schedule that meets the links that it cites.
+pub proof fn window_holds(window: Window, schedule: [Int]) {
+  require every link in window.opening.links { link.is_met(schedule) }
+  require every link in window.closing.links { link.is_met(schedule) }
+  claim window.opening.minutes <= time_of(schedule, window.point()) <= -window.closing.minutes
+
+  bound_holds(window.opening, schedule)
+  bound_holds(window.closing, schedule)
+}
