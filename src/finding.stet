@@ -38,8 +38,9 @@ pub fn Finding.alone(step: Size, links: [Link]) -> Finding {
   judge(Chain.of(opening), Chain.of(closing))
 }
 
-// Takes in a neighbor's finding, through whichever of `links` join the two steps.
-pub fn Finding.tighten(edit self, heard: Finding, links: [Link]) {
+// Takes in a neighbor's finding, through whichever of `links` join the two steps. Returns whether
+// it was news.
+pub fn Finding.tighten(edit self, heard: Finding, links: [Link]) -> Bool {
   claim every step: Size {
     if (old self).concerns(step) { @concerns(step) }
   }
@@ -50,13 +51,21 @@ pub fn Finding.tighten(edit self, heard: Finding, links: [Link]) {
     }
   }
 
-  match heard {
-    :conflict(_) => if self is :window(_) { self = heard }
-    :window(theirs) => for link in links {
-      :window(mine) = self else return
-      if mine.across(link, theirs) is some(tighter) { self = tighter }
+  if self is :conflict(_) { return false }
+  :window(theirs) = heard else {
+    self = heard
+    return true
+  }
+
+  var is_news = false
+  for link in links {
+    if self is :window(mine) and mine.across(link, theirs) is some(tighter) {
+      self = tighter
+      is_news = true
     }
   }
+
+  is_news
 }
 
 // What's left of this window, given a neighbor's and a link. It's none if that takes nothing away.

@@ -7,7 +7,7 @@ fn passed_along(route: [Size], requirements: [Requirement]) -> Finding {
   for step in route[1..] {
     links = local_links(step, requirements)
     var finding = Finding.alone(step, links)
-    finding.tighten(heard, links)
+    _ = finding.tighten(heard, links)
     heard = finding
   }
 

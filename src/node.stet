@@ -1,0 +1,125 @@
+// The rules that each step's system follows. A node sees only its own links and its messages.
+//
+// - When its requirements change, it starts the next round.
+// - When it hears of a later round, it joins it. Either way, it forgets all that it had concluded.
+// - It tightens its window by a report from its own round, and ignores one from an earlier round.
+// - It reports any news to each neighbor, and again after each timeout until that's acknowledged.
+import ./finding { Finding }
+import ./requirement { Link }
+
+// A report holds all that its sender knows, so a later one makes up for any that were lost.
+// `version` counts the changes to what the sender knows, and doesn't start again with a new round.
+pub data Report { round: Int, version: Int, finding: Finding }
+
+pub type Body = report(Report) | acknowledgment(version: Int)
+pub data Message { from: Size, to: Size, body: Body }
+
+// `sent` and `acknowledged` are versions of our own report.
+type Neighbor { step: Size, sent: Int = 0, acknowledged: Int = 0 }
+
+pub type Node {
+  pub readonly step: Size,
+  pub readonly links: List<Link>,
+  pub readonly round: Int = 1,
+  pub readonly version: Int = 1,
+  pub readonly finding: Finding,
+  neighbors: List<Neighbor>,
+}
+  claim @finding.concerns(@step)
+
+pub spec fn Message.cites(self, round: Int, link: Link) -> Bool {
+  @body is :report(report) and report.round == round and report.finding.cites(link)
+}
+
+pub fn Node.new(step: Size, links: [Link], neighbors: [Size]) -> Node {
+  claim result.step == step and result.links == links
+  claim every link: Link {
+    if result.finding.cites(link) { links.has(link) }
+  }
+
+  Node { step, links, finding: Finding.alone(step, links), neighbors: uninformed(neighbors) }
+}
+
+// Gives the node its requirements as they now stand. If they differ, it starts a fresh round.
+pub fn Node.revise(edit self, links: [Link], neighbors: [Size]) {
+  claim @step == old @step and @links == links
+  claim if links == old @links { self == old self } else { @round > old @round }
+  claim every link: Link {
+    if links != old @links and @finding.cites(link) { links.has(link) }
+  }
+
+  if links == @links { return }
+  @links = links
+  @neighbors = uninformed(neighbors)
+  @start_round(@round + 1)
+}
+
+// Takes in a message, and returns the reply if it needs one.
+pub fn Node.receive(edit self, message: Message) -> Message? {
+  claim @step == old @step and @links == old @links and @round >= old @round
+  claim if result is some(reply) { reply.body is :acknowledgment(_) }
+  claim if message.body is :report(report) and report.round < old @round { self == old self }
+
+  // Nothing carries over from one round to another, whether it was remembered or heard.
+  claim every link: Link {
+    if @finding.cites(link) {
+      @links.has(link)
+        or message.cites(@round, link)
+        or (@round == old @round and (old @finding).cites(link))
+    }
+  }
+
+  match message.body {
+    :report(report) => {
+      if report.round > @round { @start_round(report.round) }
+      if report.round == @round and @finding.tighten(report.finding, @links) { @version += 1 }
+      Message { from: @step, to: message.from, body: :acknowledgment(report.version) }
+    }
+    :acknowledgment(version) => {
+      // If the sender is no longer a neighbor, nothing is waiting for its answer.
+      if edit @neighbors.first_where(known => known.step == message.from) is some(neighbor) {
+        neighbor.acknowledged = max(neighbor.acknowledged, version)
+      }
+
+      none
+    }
+  }
+}
+
+// Returns a report for each neighbor that is owed one.
+pub fn Node.send(edit self) -> List<Message> {
+  claim self == Node { ..old self, neighbors: @neighbors }
+  claim every message in result {
+    message.body is :report(report) and report.round == @round and report.finding == @finding
+  }
+
+  var messages = List<Message>()
+  for edit neighbor in @neighbors {
+    if neighbor.sent == @version { continue }
+    neighbor.sent = @version
+    report = Report { round: @round, version: @version, finding: @finding }
+    messages.push(Message { from: @step, to: neighbor.step, body: :report(report) })
+  }
+
+  messages
+}
+
+// Treats every report that hasn't been acknowledged as lost, so that `send` repeats it.
+pub fn Node.time_out(edit self) {
+  claim self == Node { ..old self, neighbors: @neighbors }
+
+  for edit neighbor in @neighbors { neighbor.sent = neighbor.acknowledged }
+}
+
+// Whether every neighbor has acknowledged all that this node knows.
+pub fn Node.is_quiet(self) -> Bool {
+  @neighbors.all(neighbor => neighbor.acknowledged == @version)
+}
+
+fn Node.start_round(edit self, round: Int) {
+  @round = round
+  @version += 1
+  @finding = Finding.alone(@step, @links)
+}
+
+fn uninformed(steps: [Size]) -> List<Neighbor> { steps.map(step => Neighbor { step }) }
