@@ -14,6 +14,10 @@ pub fn Window.point(self) -> Point { @opening.to }
 pub fn Window.earliest(self) -> Int { @opening.minutes }
 pub fn Window.latest(self) -> Int { -@closing.minutes }
 
+pub spec fn Window.has(self, minute: Int) -> Bool {
+  @opening.minutes <= minute <= -@closing.minutes
+}
+
 pub spec fn Finding.cites(self, link: Link) -> Bool {
   match self {
     :window(window) => window.opening.links.has(link) or window.closing.links.has(link)
@@ -118,7 +122,7 @@ fn tightest(links: [Link], from: Point, to: Point) -> Link? {
 pub proof fn window_holds(window: Window, schedule: [Int]) {
   require every link in window.opening.links { link.is_met(schedule) }
   require every link in window.closing.links { link.is_met(schedule) }
-  claim window.opening.minutes <= time_of(schedule, window.point()) <= -window.closing.minutes
+  claim window.has(time_of(schedule, window.point()))
 
   bound_holds(window.opening, schedule)
   bound_holds(window.closing, schedule)

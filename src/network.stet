@@ -1,0 +1,129 @@
+// The nodes of one order, and the messages on their way between them. The caller chooses what's
+// delivered or lost and in which order, so the claims here hold whatever the network does.
+import ./chain { conflict_is_real }
+import ./finding { window_holds }
+import ./node { Message, Node }
+import ./requirement { Link, Requirement, is_given, is_workable, local_links, time_of }
+
+pub type Network {
+  pub readonly requirements: List<Requirement>,  // Those in force. No node sees them all.
+  pub readonly nodes: List<Node>,
+  pub readonly in_flight: List<Message> = [],
+}
+  claim every step, node in @nodes { node.step == step }
+  claim every node in @nodes {
+    every link in node.links { is_given(link, @requirements) }
+  }
+
+  // Whatever a node believes or a message says is either up to date or from an outdated round.
+  claim every node in @nodes {
+    every link: Link {
+      if node.finding.cites(link) { is_accounted_for(link, node.round, @nodes) }
+    }
+  }
+  claim every message in @in_flight {
+    every link: Link {
+      if message.body is :report(report) and report.finding.cites(link) {
+        is_accounted_for(link, report.round, @nodes)
+      }
+    }
+  }
+
+// Some node in this round still has the link, or else a later round has begun.
+pub spec fn is_accounted_for(link: Link, round: Int, nodes: [Node]) -> Bool {
+  any node in nodes {
+    node.round > round or (node.round == round and node.links.has(link))
+  }
+}
+
+pub fn Network.new(step_count: Size, requirements: [Requirement]) -> Network {
+  claim result.requirements == requirements and result.nodes.size == step_count
+
+  var nodes = List<Node>()
+  for step in 0..step_count {
+    links = local_links(step, requirements)
+    nodes.push(Node(step, links, neighbors_of(step, step_count, links)))
+  }
+
+  Network { requirements, nodes }
+}
+
+// Replaces the requirements. Only a node whose own requirements differ notices.
+pub fn Network.revise(edit self, requirements: [Requirement]) {
+  claim @requirements == requirements and @nodes.size == old @nodes.size
+
+  @requirements = requirements
+  for step in 0..@nodes.size {
+    links = local_links(step, requirements)
+    @nodes[step].revise(links, neighbors_of(step, @nodes.size, links))
+  }
+}
+
+pub fn Network.send(edit self, step: Size) {
+  claim @requirements == old @requirements and @nodes.size == old @nodes.size
+
+  @in_flight.append(@nodes[step].send())
+}
+
+pub fn Network.time_out(edit self, step: Size) {
+  claim @requirements == old @requirements and @nodes.size == old @nodes.size
+
+  @nodes[step].time_out()
+}
+
+// Delivers `in_flight[at]`. Like `lose`, it leaves the messages before that one in their places.
+pub fn Network.deliver(edit self, at: Size) {
+  claim @requirements == old @requirements and @nodes.size == old @nodes.size
+
+  message = @in_flight.swap_remove(at)
+  if @nodes[message.to].receive(message) is some(reply) { @in_flight.push(reply) }
+}
+
+pub fn Network.lose(edit self, at: Size) {
+  claim @requirements == old @requirements and @nodes.size == old @nodes.size
+
+  _ = @in_flight.swap_remove(at)
+}
+
+// A step talks to those that it shares a gap with, and to those listed just before and after it.
+// So a new round or a conflict reaches every step, even if the gaps don't join them all.
+fn neighbors_of(step: Size, step_count: Size, links: [Link]) -> List<Size> {
+  var neighbors = Set<Size>()
+  if step > 0 { neighbors.add(step - 1) }
+  if step + 1 < step_count { neighbors.add(step + 1) }
+  for link in links {
+    for end in [link.from, link.to] {
+      if end is :step(other) and other != step { neighbors.add(other) }
+    }
+  }
+
+  neighbors.keys()
+}
+
+pub spec fn Network.is_in_newest_round(self, node: Node) -> Bool {
+  @nodes.has(node) and every other in @nodes { other.round <= node.round }
+}
+
+// Bounds derived from a withdrawn requirement never constrain the new round.
+pub proof fn withdrawn_is_never_cited(network: Network, node: Node) {
+  require network.is_in_newest_round(node)
+  claim every link: Link {
+    if node.finding.cites(link) { is_given(link, network.requirements) }
+  }
+}
+
+// Tightening never removes a minute that belongs to a workable schedule, at any moment of a run.
+pub proof fn no_workable_minute_is_removed(network: Network, node: Node, schedule: [Int]) {
+  require network.is_in_newest_round(node), is_workable(schedule, network.requirements)
+  claim node.finding is :window(window) and window.has(time_of(schedule, :step(node.step)))
+
+  withdrawn_is_never_cited(network, node)
+  prove every link: Link {
+    if node.finding.cites(link) { link.is_met(schedule) }
+  }
+
+  match node.finding {
+    :window(window) => window_holds(window, schedule)
+    :conflict(conflict) => conflict_is_real(conflict, schedule)
+  }
+}
