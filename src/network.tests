@@ -1,25 +1,4 @@
-import ./requirement { Minutes }
-import ./samples { gap, hours }
-
-// Picking, packing and the truck, each at least 30 minutes after the one before.
-fn three_steps(picking_opens: Minutes, departure: Minutes) -> List<Requirement> {
-  [
-    hours(1, 0, picking_opens, 900),
-    hours(2, 1, 0, 900),
-    hours(3, 2, departure, departure),
-    gap(4, 0, 1, 30, none),
-    gap(5, 1, 2, 30, none),
-  ]
-}
-
-// Delivers the newest message first, so the oldest arrive when everything else is over.
-fn Network.drain(edit self) {
-  loop {
-    for step in 0..@nodes.size { @send(step) }
-    if @in_flight.is_empty() { return }
-    @deliver(@in_flight.size - 1)
-  }
-}
+import ./samples { drain, hours, three_steps }
 
 fn Network.windows(self) -> List<(Int, Int)> {
   @nodes.filter_map(node => {
@@ -30,13 +9,13 @@ fn Network.windows(self) -> List<(Int, Int)> {
 
 test "only the truck is told of a new departure, and the rest hear of it by message" {
   var network = Network(3, three_steps(100, 300))
-  network.drain()
+  drain(edit network)
   expect network.windows() == [(100, 240), (130, 270), (300, 300)]
 
   network.revise(three_steps(100, 400))
   expect network.nodes.map(node => node.round) == [1, 1, 2]
 
-  network.drain()
+  drain(edit network)
   expect network.nodes.map(node => node.round) == [2, 2, 2]
   expect network.windows() == [(100, 340), (130, 370), (400, 400)]
 }
@@ -50,12 +29,12 @@ test "two steps start the same round at once, while old reports are still on the
   network.revise(three_steps(100, 400))
   expect network.nodes.map(node => node.round) == [2, 2, 2]
 
-  network.drain()
+  drain(edit network)
   expect network.windows() == [(100, 340), (130, 370), (400, 400)]
 }
 
 test "a conflict reaches a step that shares no gap with the others" {
   var network = Network(4, three_steps(100, 159) + [hours(6, 3, 0, 900)])
-  network.drain()
+  drain(edit network)
   expect network.nodes.all(node => node.finding is :conflict(_) and node.is_quiet())
 }

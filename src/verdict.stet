@@ -1,0 +1,156 @@
+// The answer, as it's read from the nodes once they've settled.
+import ./chain { Conflict, conflict_is_real }
+import ./network { Network, no_workable_minute_is_removed, withdrawn_is_never_cited }
+import ./requirement { Link, Point, Requirement, is_given, is_workable, time_of }
+
+pub type Verdict = workable(Windows) | conflict(List<Reason>)
+
+// Each step's first and last possible minute.
+pub data Windows { earliest: List<Int>, latest: List<Int> }
+
+// A link of a conflict, and the requirement that it's a side of.
+pub data Reason { requirement: Requirement, link: Link }
+
+pub spec fn Verdict.is_right_for(self, requirements: [Requirement], step_count: Int) -> Bool {
+  match self {
+    :workable(windows) => windows.earliest.size == step_count and windows.are_exact(requirements)
+    :conflict(reasons) => is_real_conflict(reasons, requirements)
+  }
+}
+
+// No workable schedule is left out, and both ends work. See `every_minute_works` for the middle.
+pub spec fn Windows.are_exact(self, requirements: [Requirement]) -> Bool {
+  @earliest.size == @latest.size
+    and is_workable(@earliest, requirements)
+    and is_workable(@latest, requirements)
+    and every schedule: [Int] {
+      if is_workable(schedule, requirements) {
+        every step in 0..@earliest.size {
+          @earliest[step] <= (schedule.get(step) else 0) <= @latest[step]
+        }
+      }
+    }
+}
+
+// The listed requirements are all in force, and no schedule meets them all.
+pub spec fn is_real_conflict(reasons: [Reason], requirements: [Requirement]) -> Bool {
+  are_in_force = every reason in reasons {
+    requirements.has(reason.requirement) and reason.requirement.gives(reason.link)
+  }
+
+  are_in_force and every schedule: [Int] {
+    any reason in reasons { not reason.requirement.is_met(schedule) }
+  }
+}
+
+// Returns none while any node has news that a neighbor hasn't acknowledged.
+pub fn Verdict.of(network: Network) -> Verdict? {
+  claim if result is some(verdict) {
+    verdict.is_right_for(network.requirements, network.nodes.size)
+  }
+
+  nodes = network.nodes
+  if not nodes.all(node => node.is_quiet()) { return none }
+  if nodes.any(node => node.round != nodes[0].round) { panic("quiet nodes share a round") }
+
+  var earliest = List<Int>(), latest = List<Int>()
+  for step, node in nodes {
+    invariant earliest.size == step and latest.size == step
+    invariant every schedule: [Int] {
+      if is_workable(schedule, network.requirements) {
+        every done in 0..step {
+          earliest[done] <= (schedule.get(done) else 0) <= latest[done]
+        }
+      }
+    }
+
+    match node.finding {
+      :conflict(conflict) => {
+        proof withdrawn_is_never_cited(network, node)
+        return :conflict(reasons_for(conflict, network.requirements))
+      }
+      :window(window) => {
+        prove every schedule: [Int] {
+          if is_workable(schedule, network.requirements) { window.has(schedule.get(step) else 0) }
+        } by {
+          no_workable_minute_is_removed(network, node, schedule)
+        }
+
+        earliest.push(window.earliest())
+        latest.push(window.latest())
+      }
+    }
+  }
+
+  // That quiet nodes have nothing left to tighten isn't proved, so it's checked on every run.
+  if not meets_all(earliest, network.requirements) or not meets_all(latest, network.requirements) {
+    panic("quiet nodes have finished tightening")
+  }
+
+  :workable(Windows { earliest, latest })
+}
+
+fn reasons_for(conflict: Conflict, requirements: [Requirement]) -> List<Reason> {
+  proved require every link in conflict.chain.links { is_given(link, requirements) }
+  claim is_real_conflict(result, requirements)
+
+  var reasons = List<Reason>()
+  for link in conflict.chain.links {
+    requirement = requirements.first_where(known => known.gives(link))
+      else panic("a conflict cites only requirements in force")
+    reasons.push(Reason { requirement, link })
+  }
+
+  prove every schedule: [Int] {
+    any reason in reasons { not reason.requirement.is_met(schedule) }
+  } by {
+    conflict_is_real(conflict, schedule)
+  }
+
+  reasons
+}
+
+fn meets_all(schedule: [Int], requirements: [Requirement]) -> Bool {
+  claim result == is_workable(schedule, requirements)
+
+  for requirement in requirements {
+    gap = minute_at(schedule, requirement.to) - minute_at(schedule, requirement.from)
+    if requirement.least is some(least) and gap < least { return false }
+    if requirement.most is some(most) and gap > most { return false }
+  }
+
+  true
+}
+
+fn minute_at(schedule: [Int], point: Point) -> Int {
+  match point {
+    :midnight => 0
+    :step(step) => schedule[step]
+  }
+}
+
+// The earliest schedule put off by `delay` minutes, with each step stopping at its latest time.
+pub spec fn Windows.delayed(self, delay: Int) -> [Int] {
+  range_list(0, @earliest.size).map(step => min(@earliest[step] + delay, @latest.get(step) else 0))
+}
+
+// Each minute of a step's window is that step's time in some workable schedule.
+pub proof fn every_minute_works(
+  windows: Windows,
+  requirements: [Requirement],
+  step: Size,
+  minute: Int,
+) {
+  require windows.are_exact(requirements)
+  require step < windows.earliest.size and windows.earliest[step] <= minute <= windows.latest[step]
+
+  spec schedule = windows.delayed(minute - windows.earliest[step])
+  claim schedule[step] == minute and is_workable(schedule, requirements)
+
+  prove every point: Point {
+    time_of(schedule, point) == min(
+      time_of(windows.earliest, point) + minute - windows.earliest[step],
+      time_of(windows.latest, point),
+    )
+  }
+}
