@@ -1,0 +1,85 @@
+// Runs an order's nodes, a tick at a time, over a network that loses and delays messages at random.
+import random
+import ./network { Network }
+import ./order { Order, in_force_after }
+import ./verdict { Verdict }
+
+// If every message were lost, the nodes would never settle.
+pub type Loss = Int where 0 <= it <= 99
+pub type Delay = Int where 1 <= it <= 100
+
+// `delay` is the average number of ticks that a message takes. At 1, none overtakes another.
+pub data Conditions { seed: Int, loss_percent: Loss, delay: Delay }
+
+pub data Traffic { delivered: Int = 0, lost: Int = 0 }
+pub data Outcome { verdict: Verdict, round: Int, tick: Int, traffic: Traffic }
+
+type Simulation {
+  conditions: Conditions,
+  network: Network,
+  rng: random.Rng,
+  tick: Int = 0,
+  traffic: Traffic = Traffic {},
+}
+
+// Runs until every change has happened and the nodes have settled.
+pub fn run(order: Order, conditions: Conditions) -> Outcome {
+  require order.steps.size > 0
+  claim result.verdict.is_right_for(
+    in_force_after(order.changes, order.requirements),
+    order.steps.size,
+  )
+
+  network = Network(order.steps.size, order.requirements)
+  var simulation = Simulation { conditions, network, rng: random.new(conditions.seed) }
+  for done, change in order.changes {
+    invariant simulation.network.requirements
+      == in_force_after(order.changes[..done], order.requirements)
+
+    simulation.run_until(change.tick)
+    simulation.network.revise(change.applied_to(simulation.network.requirements))
+  }
+
+  loop {
+    if Verdict.of(simulation.network) is some(verdict) {
+      round = simulation.network.nodes[0].round
+      return Outcome { verdict, round, tick: simulation.tick, traffic: simulation.traffic }
+    }
+
+    simulation.advance()
+  }
+}
+
+fn Simulation.run_until(edit self, tick: Int) {
+  while @tick < tick {
+    is_idle = @network.in_flight.is_empty() and @network.nodes.all(node => node.is_quiet())
+    if is_idle { @tick = tick } else { @advance() }
+  }
+}
+
+fn Simulation.advance(edit self) {
+  // Timeouts come two average round trips apart.
+  is_timeout = @tick % (4 * @conditions.delay) == 0
+  for step in 0..@network.nodes.size {
+    if is_timeout { @network.time_out(step) }
+    @network.send(step)
+  }
+
+  @tick += 1
+
+  // Each message has the same chance in every tick, so there's no limit to how late one can be.
+  // Going backward visits each once, and leaves the replies for the next tick.
+  for at in reverse 0..@network.in_flight.size {
+    if @rng.below(@conditions.delay) == 0 { @deliver_or_lose(at) }
+  }
+}
+
+fn Simulation.deliver_or_lose(edit self, at: Size) {
+  if @rng.below(100) < @conditions.loss_percent {
+    @traffic.lost += 1
+    @network.lose(at)
+  } else {
+    @traffic.delivered += 1
+    @network.deliver(at)
+  }
+}

@@ -1,0 +1,152 @@
+import ./order { Change }
+import ./requirement { Minutes, Point, Requirement }
+import ./samples { gap, hours, three_steps }
+import ./verdict { Reason }
+
+// The model tries every schedule of four steps in a day of eight minutes.
+const step_count = 4
+const day_length = 8
+
+fn minute_in(schedule: [Int], point: Point) -> Int {
+  if point is :step(step) { schedule[step] } else { 0 }
+}
+
+fn workable_schedules(requirements: [Requirement]) -> List<[Int; step_count]> {
+  var found = List<[Int; step_count]>()
+  for code in 0..day_length.pow(step_count) {
+    var schedule = [0; step_count], rest = code
+    for edit minute in schedule {
+      minute = rest % day_length
+      rest /= day_length
+    }
+
+    works = requirements.all(rule => {
+      apart = minute_in(schedule, rule.to) - minute_in(schedule, rule.from)
+      (rule.least else apart) <= apart <= (rule.most else apart)
+    })
+
+    if works { found.push(schedule) }
+  }
+
+  found
+}
+
+// The last word on each name.
+fn final_requirements(order: Order) -> List<Requirement> {
+  var by_name = Map<Text, Requirement?>()
+  for stated in order.requirements { by_name[stated.name] = stated }
+  for change in order.changes { by_name[change.name] = change.replacement }
+  by_name.filter_map((_, stated) => stated)
+}
+
+// The first slots are the steps' hours, and the rest are gaps between any two steps.
+fn random_requirement(edit rng: random.Rng, slot: Size, line: Size) -> Requirement {
+  name = "slot{slot}"
+  if slot < step_count {
+    return Requirement { ..hours(line, slot, rng.below(4), day_length - 1 - rng.below(4)), name }
+  }
+
+  from = rng.below(step_count)
+  to = (from + 1 + rng.below(step_count - 1)) % step_count
+  least: Minutes? = if rng.chance(0.7) { rng.below(4) - 1 } else { none }
+  most: Minutes? = if rng.chance(0.7) { (least else 0) + rng.below(4) } else { none }
+  Requirement { ..gap(line, from, to, least, most), name }
+}
+
+// Most of its changes come before the round before them has settled, and some in the same tick.
+fn random_order(edit rng: random.Rng) -> Order {
+  var order = Order { steps: List.filled_by(step_count, step => "s{step}") }, tick = 0
+  slot_count = step_count + rng.below(10)
+  for slot in 0..slot_count {
+    order.requirements.push(random_requirement(edit rng, slot, slot))
+  }
+
+  for number in 0..rng.below(6) {
+    tick += if rng.chance(0.2) { 500 } else { rng.below(6) }
+    slot = rng.below(slot_count + 1)
+    stated = random_requirement(edit rng, slot, slot_count + number)
+    is_withdrawn = slot >= step_count and rng.chance(0.5)
+    order.changes.push(Change {
+      tick,
+      name: stated.name,
+      replacement: if is_withdrawn { none } else { stated },
+    })
+  }
+
+  order
+}
+
+// A loop that visits nothing twice has no requirement to spare.
+fn expect_simple_loop(reasons: [Reason]) {
+  for at, reason in reasons {
+    expect reason.link.to == reasons[(at + 1) % reasons.size].link.from
+  }
+
+  expect Set.of(reasons.map(reason => reason.link.to)).size == reasons.size
+  expect reasons.sum(reason => reason.link.minutes) > 0
+}
+
+// Returns whether the order was workable.
+fn expect_to_match_model(order: Order, conditions: Conditions) -> Bool {
+  requirements = final_requirements(order)
+  schedules = workable_schedules(requirements)
+  match run(order, conditions).verdict {
+    :workable(windows) => {
+      expect not schedules.is_empty()
+      for step in 0..step_count {
+        for minute in -1..=day_length {
+          is_offered = windows.earliest[step] <= minute <= windows.latest[step]
+          expect is_offered == schedules.any(schedule => schedule[step] == minute)
+        }
+      }
+    }
+    :conflict(reasons) => {
+      expect schedules.is_empty()
+      expect reasons.all(reason => requirements.has(reason.requirement))
+      expect_simple_loop(reasons)
+    }
+  }
+
+  not schedules.is_empty()
+}
+
+test "on any network, the nodes agree with trying every schedule" (
+  seed: u32,
+  conditions: Conditions,
+) {
+  set_time_limit(120s)
+  var rng = random.new(seed)
+  _ = expect_to_match_model(random_order(edit rng), conditions)
+}
+
+test "thousands of orders agree with trying every schedule, and both verdicts are common" {
+  set_time_limit(120s)
+  var rng = random.new(1), workable = 0
+  for seed in 0..3000 {
+    conditions = Conditions { seed, loss_percent: rng.below(70), delay: 1 + rng.below(5) }
+    if expect_to_match_model(random_order(edit rng), conditions) { workable += 1 }
+  }
+
+  expect 1000 < workable < 2250
+}
+
+fn delayed_truck(tick: Size) -> Order {
+  Order {
+    steps: ["pick", "pack", "truck"],
+    requirements: three_steps(100, 300),
+    changes: [Change { tick, name: "r3", replacement: hours(3, 2, 400, 400) }],
+  }
+}
+
+test "messages are lost as often as was asked, and a seed repeats its run" {
+  conditions = Conditions { seed: 7, loss_percent: 95, delay: 3 }
+  outcome = run(delayed_truck(5), conditions)
+  expect outcome == run(delayed_truck(5), conditions)
+  expect 15 < outcome.traffic.lost / outcome.traffic.delivered < 25
+  expect run(delayed_truck(5), Conditions { ..conditions, loss_percent: 0 }).traffic.lost == 0
+}
+
+test "a change in the far future doesn't have to be waited for" {
+  outcome = run(delayed_truck(1 << 55), Conditions { seed: 1, loss_percent: 20, delay: 3 })
+  expect outcome.round == 2 and outcome.tick > 1 << 55
+}
