@@ -1,0 +1,181 @@
+// Reads an order from its text, which README.md describes.
+import ./notation
+import ./order { Change, Order }
+import ./requirement { Minutes, Point, Requirement }
+
+pub type Invalid = no_steps | line(number: Size, problem: Problem)
+
+pub type Problem =
+  | not_a_statement
+  | not_a_requirement
+  | not_a_change
+  | bad_name(Text)
+  | bad_time(Text)
+  | bad_duration(Text)
+  | bad_tick(Text)
+  | unknown_step(Text)
+  | already_in_force(Text)
+  | not_in_force(Text)
+  | backward_times
+  | backward_gap
+  | gap_to_itself
+  | out_of_order
+
+pub fn Invalid.message(self) -> Text {
+  match self {
+    :no_steps => "the order has no steps"
+    :line(number, problem) => "line {number}: {problem.message()}"
+  }
+}
+
+fn Problem.message(self) -> Text {
+  match self {
+    :not_a_statement => "expected 'step NAME TIME to TIME' or 'NAME: REQUIREMENT'"
+    :not_a_requirement =>
+      "expected a requirement such as 'truck at 11:00' or 'pack 20m to 1h after pick'"
+    :not_a_change => "expected 'tick N add ...', 'tick N change ...' or 'tick N withdraw NAME'"
+    :bad_name(word) => "'{word}' can't be a name"
+    :bad_time(word) => "'{word}' isn't a time such as 06:30 or 06:30+1, up to a billion minutes"
+    :bad_duration(word) => "'{word}' isn't a duration such as 45m or 1h30m, up to a billion minutes"
+    :bad_tick(word) => "'{word}' isn't a tick from 0 to 2^56"
+    :unknown_step(name) => "no step called '{name}' is listed above"
+    :already_in_force(name) => "'{name}' is already in force"
+    :not_in_force(name) => "no requirement called '{name}' is in force"
+    :backward_times => "the second time is before the first; for the next day, add +1 to it"
+    :backward_gap => "the second duration is shorter than the first"
+    :gap_to_itself => "a gap needs two different steps"
+    :out_of_order => "changes have to come last, in the order of their ticks"
+  }
+}
+
+type Parser {
+  order: Order = Order {},
+  line: Size = 0,
+  in_force: Set<Text> = Set(),  // The requirements' names, as of this line.
+}
+
+pub fn parse(text: Str) -> Order {
+  claim if succeeds { result.steps.size > 0 }
+
+  var parser = Parser {}
+  for line in text.trim_prefix("\u{FEFF}").lines() {
+    parser.read_line(line) catch problem { fail Invalid.line(parser.line, problem) }
+  }
+
+  if parser.order.steps.is_empty() { fail Invalid.no_steps }
+  parser.order
+}
+
+fn Parser.read_line(edit self, line: Str) {
+  @line += 1
+  (content, _comment) = line.cut('#')
+  words = content.words().list()
+  match words {
+    [] => {}
+    ["tick", ..] => @read_change(words[1..])
+    else => {
+      if not @order.changes.is_empty() { fail Problem.out_of_order }
+      if words is ["step", name, ..] { @order.steps.push(read_name(name)) }
+      requirement = @read_statement(words)
+      @introduce(requirement.name)
+      @order.requirements.push(requirement)
+    }
+  }
+}
+
+fn Parser.read_change(edit self, words: [Str]) {
+  [digits, ..] = words else fail Problem.not_a_change
+  tick = parse_tick(digits) else fail Problem.bad_tick(digits)
+  if @order.changes.last() is some(last) and tick < last.tick { fail Problem.out_of_order }
+
+  match words[1..] {
+    ["add", ..] => {
+      added = @read_statement(words[2..])
+      @introduce(added.name)
+      @order.changes.push(Change { tick, name: added.name, replacement: added })
+    }
+    ["change", ..] => {
+      changed = @read_statement(words[2..])
+      if not @in_force.has(changed.name) { fail Problem.not_in_force(changed.name) }
+      @order.changes.push(Change { tick, name: changed.name, replacement: changed })
+    }
+    ["withdraw", name] => {
+      if not @in_force.swap_remove(name) { fail Problem.not_in_force(name) }
+      @order.changes.push(Change { tick, name, replacement: none })
+    }
+    else => fail Problem.not_a_change
+  }
+}
+
+fn Parser.introduce(edit self, name: Str) {
+  if @in_force.has(name) { fail Problem.already_in_force(name) }
+  @in_force.add(name)
+}
+
+fn Parser.read_statement(self, words: [Str]) -> Requirement {
+  if words is ["step", step, opens, "to", closes] {
+    // `withdraw` takes one word, so the space in this name keeps a step from losing its hours.
+    return @read_requirement("{step} hours", step, ["from", opens, "to", closes])
+  }
+
+  [label, step, ..] = words else fail Problem.not_a_statement
+  name = label.strip_suffix(":") else fail Problem.not_a_statement
+  @read_requirement(read_name(name), step, words[2..])
+}
+
+fn Parser.read_requirement(self, name: Str, step: Str, words: [Str]) -> Requirement {
+  to = @find_step(step)
+  if words is [.., "after", other] {
+    from = @find_step(other)
+    if from == to { fail Problem.gap_to_itself }
+    (least, most) = read_gap(words[..words.size - 2])
+    return Requirement { name, line: @line, from, to, least, most }
+  }
+
+  (least, most) = read_times(words)
+  Requirement { name, line: @line, from: :midnight, to, least, most }
+}
+
+fn Parser.find_step(self, name: Str) -> Point {
+  :step(@order.steps.find(name) else fail Problem.unknown_step(name))
+}
+
+fn read_times(words: [Str]) -> (Minutes?, Minutes?) {
+  match words {
+    ["at", time] => (read_time(time), read_time(time))
+    ["by", last] => (none, read_time(last))
+    ["from", first] => (read_time(first), none)
+    ["from", first, "to", last] => {
+      if read_time(first) > read_time(last) { fail Problem.backward_times }
+      (read_time(first), read_time(last))
+    }
+    else => fail Problem.not_a_requirement
+  }
+}
+
+fn read_gap(words: [Str]) -> (Minutes?, Minutes?) {
+  match words {
+    ["exactly", gap] => (read_duration(gap), read_duration(gap))
+    ["at", "most", most] => (none, read_duration(most))
+    ["at", "least", least] => (read_duration(least), none)
+    [least, "to", most] => {
+      if read_duration(least) > read_duration(most) { fail Problem.backward_gap }
+      (read_duration(least), read_duration(most))
+    }
+    else => fail Problem.not_a_requirement
+  }
+}
+
+fn read_time(word: Str) -> Minutes { notation.parse_time(word) else fail Problem.bad_time(word) }
+
+fn read_duration(word: Str) -> Minutes {
+  notation.parse_duration(word) else fail Problem.bad_duration(word)
+}
+
+// Names are printed as they are, so they mustn't be able to drive a terminal.
+fn read_name(word: Str) -> Text {
+  if word.is_empty() or word.chars.any(c => c.is_unsafe_to_print()) { fail Problem.bad_name(word) }
+  word
+}
+
+fn parse_tick(digits: Str) -> Size? { Size.of(try digits.parse_digits(10)) }

@@ -1,0 +1,65 @@
+import ./samples { gap, hours }
+
+const two_steps = "step pick 06:00 to 10:00\nstep pack 22:00 to 02:00+1\n"
+
+test "each way of writing a requirement" {
+  (text, expected) = each(
+    ("pack at 01:00", hours(3, 1, 60, 60)),
+    ("pack by 01:00", hours(3, 1, none, 60)),
+    ("pack from 01:00", hours(3, 1, 60, none)),
+    ("pick from 01:00 to 01:05", hours(3, 0, 60, 65)),
+    ("pack exactly 1h after pick", gap(3, 0, 1, 60, 60)),
+    ("pack at most 1h after pick", gap(3, 0, 1, none, 60)),
+    ("pack at least 1h after pick", gap(3, 0, 1, 60, none)),
+    ("pick 0m to 1h5m after pack", gap(3, 1, 0, 0, 65)),
+  )
+  expect parse("{two_steps}r3: {text}").requirements[2] == expected
+}
+
+test "comments, blank lines, CR LF and a byte-order mark are skipped" {
+  order = parse("\u{FEFF}# An order\r\n\r\n\tstep kühlen  22:00 to 02:00+1  # nights\r\n")
+  expect order.steps == ["kühlen"]
+  expect order.requirements == [Requirement { ..hours(3, 0, 1320, 1560), name: "kühlen hours" }]
+}
+
+test "a name can be added, changed, withdrawn and added again" {
+  changes = """
+    tick 0 add due: pack by 23:00
+    tick 4 change due: pack by 23:30
+    tick 4 withdraw due
+    tick 9 add due: pack by 23:45
+    tick 9 change step pick 07:00 to 08:00
+    """
+  expect parse(two_steps + changes).changes.map(change => {
+    "{change.tick} {change.name} {change.replacement?.line else 0}"
+  }) == ["0 due 3", "4 due 4", "4 due 0", "9 due 6", "9 pick hours 7"]
+}
+
+test "a mistake is refused, with its line" {
+  (text, problem) = each(
+    ("pack by 10:00", Problem.not_a_statement),
+    ("step load 10:00", Problem.not_a_statement),
+    ("due: pack until 10:00", Problem.not_a_requirement),
+    ("due: pack after pick", Problem.not_a_requirement),
+    (": pack by 10:00", Problem.bad_name("")),
+    ("step a\u{1B}b 06:00 to 07:00", Problem.bad_name("a\u{1B}b")),
+    ("due: pack by noon", Problem.bad_time("noon")),
+    ("due: pack at most 5 after pick", Problem.bad_duration("5")),
+    ("due: load by 10:00", Problem.unknown_step("load")),
+    ("step pick 07:00 to 08:00", Problem.already_in_force("pick hours")),
+    ("step load 22:00 to 02:00", Problem.backward_times),
+    ("due: pack 2h to 1h after pick", Problem.backward_gap),
+    ("due: pack at least 1h after pack", Problem.gap_to_itself),
+    ("tick -1 withdraw due", Problem.bad_tick("-1")),
+    ("tick 1 withdraw due", Problem.not_in_force("due")),
+    ("tick 1 change due: pack by 10:00", Problem.not_in_force("due")),
+    ("tick 1 withdraw pick hours", Problem.not_a_change),
+    ("tick 1 add step load 06:00 to 07:00", Problem.unknown_step("load")),
+    ("due: pack by 10:00\ntick 1 add due: pack by 11:00", Problem.already_in_force("due")),
+    ("tick 2 add due: pack by 10:00\ntick 1 withdraw due", Problem.out_of_order),
+    ("tick 2 add due: pack by 10:00\nlate: pack by 11:00", Problem.out_of_order),
+  )
+  expect parse(two_steps + text) fails Invalid.line(2 + text.lines().size, problem)
+}
+
+expect parse("# Nothing yet\n") fails Invalid.no_steps
