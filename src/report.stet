@@ -1,0 +1,89 @@
+// Puts a verdict into words.
+import unicode
+import ./notation { duration_text, time_text }
+import ./requirement { Point, Requirement }
+import ./simulation { Outcome }
+import ./verdict { Reason, Windows }
+
+pub fn outcome_text(outcome: Outcome, steps: [Text]) -> Text {
+  answer = match outcome.verdict {
+    :workable(windows) => windows_text(windows, steps)
+    :conflict(reasons) => conflict_text(reasons, steps)
+  }
+
+  traffic = "{outcome.traffic.delivered} delivered, {outcome.traffic.lost} lost"
+  "{answer}\nSettled in round {outcome.round} at tick {outcome.tick}. Messages: {traffic}.\n"
+}
+
+fn windows_text(windows: Windows, steps: [Text]) -> Text {
+  var rows: List<List<Text>> = [["step", "earliest", "latest", "slack"]]
+  for step, name in steps {
+    earliest = windows.earliest[step]
+    latest = windows.latest[step]
+    rows.push([name, time_text(earliest), time_text(latest), duration_text(latest - earliest)])
+  }
+
+  "Yes, we can still make it.\n\n{unicode.format_table(rows, [])}"
+}
+
+// Each row carries the sum so far, so that a reader can check the chain a line at a time.
+fn conflict_text(reasons: [Reason], steps: [Text]) -> Text {
+  start = reasons[0].link.from
+  var rows = List<List<Text>>(), total = 0
+  for at, reason in reasons {
+    link = reason.link
+    total += link.minutes
+    conclusion = if at < reasons.size - 1 {
+      "so {name_of(link.to, steps)} is no earlier than {offset_text(start, total, steps)}"
+    } else {
+      "but {name_of(link.from, steps)} is due by {offset_text(start, -link.minutes, steps)}"
+    }
+
+    rows.push(["line {link.line}", requirement_text(reason.requirement, steps), conclusion])
+  }
+
+  heading = "No. These requirements can't all hold, and miss by {duration_text(total)}."
+  "{heading}\n\n{unicode.format_table(rows, [])}"
+}
+
+fn offset_text(start: Point, minutes: Int, steps: [Text]) -> Text {
+  :step(step) = start else return time_text(minutes)
+  "{duration_text(minutes.abs())} {if minutes < 0 { "before" } else { "after" }} {steps[step]}"
+}
+
+// This is written from the numbers that the nodes used, and not copied from the order's text.
+fn requirement_text(requirement: Requirement, steps: [Text]) -> Text {
+  limits = match requirement.from {
+    :midnight => times_text(requirement.least, requirement.most)
+    :step(step) => "{gap_text(requirement.least, requirement.most)} after {steps[step]}"
+  }
+
+  "{requirement.name}: {name_of(requirement.to, steps)} {limits}"
+}
+
+fn times_text(least: Int?, most: Int?) -> Text {
+  match (least, most) {
+    (some(first), some(last)) if first == last => "at {time_text(first)}"
+    (some(first), some(last)) => "from {time_text(first)} to {time_text(last)}"
+    (some(first), none) => "from {time_text(first)}"
+    (none, some(last)) => "by {time_text(last)}"
+    (none, none) => "at any time"
+  }
+}
+
+fn gap_text(least: Int?, most: Int?) -> Text {
+  match (least, most) {
+    (some(low), some(high)) if low == high => "exactly {duration_text(low)}"
+    (some(low), some(high)) => "{duration_text(low)} to {duration_text(high)}"
+    (some(low), none) => "at least {duration_text(low)}"
+    (none, some(high)) => "at most {duration_text(high)}"
+    (none, none) => "before or"
+  }
+}
+
+fn name_of(point: Point, steps: [Text]) -> Str {
+  match point {
+    :midnight => "midnight"
+    :step(step) => steps[step]
+  }
+}
