@@ -5,7 +5,7 @@ import system
 import ./order { Order }
 import ./parser
 import ./report
-import ./simulation { Conditions, Delay, Loss }
+import ./simulation { Conditions, Delay, Loss, Outcome }
 
 // Finds a workable window for each step of an order, or the requirements that conflict.
 data Options {
@@ -13,6 +13,7 @@ data Options {
   loss: Loss = 20,   // the percentage of messages that are lost
   delay: Delay = 3,  // the ticks that a message takes, on average
   seed: Int = 1,     // chooses which messages are lost or late
+  trace: Bool,       // print each message and change first
 }
 
 Options is cli.Cli {
@@ -34,6 +35,19 @@ fn read_order(file: cli.File?) -> Order {
   parser.parse(text) catch invalid { fail BadInput { message: invalid.message() } }
 }
 
+fn simulate_and_print(order: Order, options: Options) -> Outcome {
+  conditions = Conditions { seed: options.seed, loss_percent: options.loss, delay: options.delay }
+  outcome = simulation.run(order, conditions, (tick, event) => {
+    if options.trace { print(report.event_text(tick, event, order.steps)) }
+  })
+
+  if options.trace { print("\n") }
+  print(report.outcome_text(outcome, order.steps))
+  outcome
+}
+
+fn print(text: Str) { io.with_stdout(add => add(text)) }
+
 fn give_up(exit: Exit, message: Str) -> u8 {
   io.report(exit.code, "makeit: {system.unquoted_line(message)}")
 }
@@ -42,9 +56,7 @@ fn main() -> u8 {
   options = cli.read<Options>("makeit") catch e { return cli.report(e) }
   order = read_order(options.order) catch e { return give_up(:bad_input, e.message) }
 
-  conditions = Conditions { seed: options.seed, loss_percent: options.loss, delay: options.delay }
-  outcome = simulation.run(order, conditions)
-  io.with_stdout(print => print(report.outcome_text(outcome, order.steps))) catch e {
+  outcome = simulate_and_print(order, options) catch e {
     return give_up(:output_lost, "the output is incomplete: {e}")
   }
 

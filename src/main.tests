@@ -2,6 +2,7 @@
 import server/scenarios { CommandResult, run_command, start_command }
 
 const groceries: [u8] = embed "../examples/groceries.order"
+const later_truck: [u8] = embed "../examples/later-truck.order"
 
 fn with_tool(scene: fn()) {
   scenarios.run(main, autostart: false, files: [("groceries", groceries.utf8_lossy())], scene)
@@ -82,6 +83,28 @@ test "gaps that contradict each other are explained without clock times" with sc
   })
 }
 
+test "a trace shows an old round's conflict arriving late, and being ignored" with scenarios {
+  events = """
+    tick 2    delivered  truck -> pack: #1, round 1, 07:00 to 07:00
+    tick 2    delivered  pack -> truck: #1, round 1, 07:00 to 12:00
+    tick 2    required   departure: truck at 11:00
+    tick 3    delivered  truck -> pack: #3, round 2, 11:00 to 11:00
+    tick 3    delivered  truck -> pack: got #1
+    tick 4    lost       pack -> truck: got #1
+    tick 5    outdated   pack -> truck: #2, round 1, conflict of lines [1, 3, 4]
+    tick 6    delivered  pack -> truck: #4, round 2, 07:00 to 10:30
+    tick 8    delivered  truck -> pack: got #4
+    tick 8    delivered  pack -> truck: got #3
+    """
+  with_tool(() => {
+    plain = run_command("--seed 3 --delay 2", input: later_truck.utf8_lossy())
+    traced = run_command("--seed 3 --delay 2 --trace", input: later_truck.utf8_lossy())
+    expect traced == CommandResult { stdout: "{events}\n\n{plain.stdout}" }
+    expect run_groceries("tick 7 withdraw promise", "--trace").stdout
+      .contains("\ntick 7    withdrawn  promise\n")
+  })
+}
+
 test "bad input exits with 2" with scenarios {
   with_tool(() => {
     expect run_command("x")
@@ -107,7 +130,8 @@ test "a damaged order is refused or answered, with no panic or hang" (
   index = Int(position) % input.size
   if new_byte is some(byte) { input[index] = byte } else { input.truncate(index) }
   order = parser.parse(input.utf8_lossy()) catch _ { return }
-  outcome = simulation.run(order, Conditions { seed: position, loss_percent: 20, delay: 3 })
+  conditions = Conditions { seed: position, loss_percent: 20, delay: 3 }
+  outcome = simulation.run(order, conditions, (_, _) => {})
   expect report.outcome_text(outcome, order.steps).contains("\nSettled in round 1 ")
 }
 

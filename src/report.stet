@@ -1,8 +1,9 @@
-// Puts a verdict into words.
+// Puts a verdict, and the events that led to it, into words.
 import unicode
+import ./node { Body }
 import ./notation { duration_text, time_text }
 import ./requirement { Point, Requirement }
-import ./simulation { Outcome }
+import ./simulation { Event, Outcome }
 import ./verdict { Reason, Windows }
 
 pub fn outcome_text(outcome: Outcome, steps: [Text]) -> Text {
@@ -13,6 +14,33 @@ pub fn outcome_text(outcome: Outcome, steps: [Text]) -> Text {
 
   traffic = "{outcome.traffic.delivered} delivered, {outcome.traffic.lost} lost"
   "{answer}\nSettled in round {outcome.round} at tick {outcome.tick}. Messages: {traffic}.\n"
+}
+
+pub fn event_text(tick: Int, event: Event, steps: [Text]) -> Text {
+  (kind, details) = match event {
+    :change(change) => match change.replacement {
+      some(requirement) => ("required", requirement_text(requirement, steps))
+      none => ("withdrawn", change.name)
+    }
+    :message(message, fate) =>
+      (fate.name, "{steps[message.from]} -> {steps[message.to]}: {body_text(message.body)}")
+  }
+
+  "tick {"{tick}".pad_end(4)} {kind.pad_end(9)}  {details}\n"
+}
+
+fn body_text(body: Body) -> Text {
+  match body {
+    :acknowledgment(version) => "got #{version}"
+    :report(report) => {
+      finding = match report.finding {
+        :window(window) => "{time_text(window.earliest())} to {time_text(window.latest())}"
+        :conflict(conflict) => "conflict of lines {conflict.chain.links.map(link => link.line)}"
+      }
+
+      "#{report.version}, round {report.round}, {finding}"
+    }
+  }
 }
 
 fn windows_text(windows: Windows, steps: [Text]) -> Text {

@@ -1,7 +1,8 @@
 // Runs an order's nodes, a tick at a time, over a network that loses and delays messages at random.
 import random
 import ./network { Network }
-import ./order { Order, in_force_after }
+import ./node { Message }
+import ./order { Change, Order, in_force_after }
 import ./verdict { Verdict }
 
 // If every message were lost, the nodes would never settle.
@@ -14,6 +15,10 @@ pub data Conditions { seed: Int, loss_percent: Loss, delay: Delay }
 pub data Traffic { delivered: Int = 0, lost: Int = 0 }
 pub data Outcome { verdict: Verdict, round: Int, tick: Int, traffic: Traffic }
 
+// An outdated report is delivered, but its receiver is already in a later round.
+pub type Fate = delivered | outdated | lost
+pub type Event = change(read Change) | message(read Message, Fate)
+
 type Simulation {
   conditions: Conditions,
   network: Network,
@@ -22,13 +27,12 @@ type Simulation {
   traffic: Traffic = Traffic {},
 }
 
-// Runs until every change has happened and the nodes have settled.
-pub fn run(order: Order, conditions: Conditions) -> Outcome {
+// Runs until every change has happened and the nodes have settled. `watch` is given each event,
+// with its tick, and only it can make the run fail.
+pub fn run<E>(order: Order, conditions: Conditions, watch: fn(Int, Event) fails E) -> Outcome {
   require order.steps.size > 0
-  claim result.verdict.is_right_for(
-    in_force_after(order.changes, order.requirements),
-    order.steps.size,
-  )
+  spec in_force = in_force_after(order.changes, order.requirements)
+  claim if succeeds { result.verdict.is_right_for(in_force, order.steps.size) }
 
   network = Network(order.steps.size, order.requirements)
   var simulation = Simulation { conditions, network, rng: random.new(conditions.seed) }
@@ -36,7 +40,8 @@ pub fn run(order: Order, conditions: Conditions) -> Outcome {
     invariant simulation.network.requirements
       == in_force_after(order.changes[..done], order.requirements)
 
-    simulation.run_until(change.tick)
+    simulation.run_until(change.tick, watch)
+    watch(simulation.tick, :change(change))
     simulation.network.revise(change.applied_to(simulation.network.requirements))
   }
 
@@ -46,18 +51,18 @@ pub fn run(order: Order, conditions: Conditions) -> Outcome {
       return Outcome { verdict, round, tick: simulation.tick, traffic: simulation.traffic }
     }
 
-    simulation.advance()
+    simulation.advance(watch)
   }
 }
 
-fn Simulation.run_until(edit self, tick: Int) {
+fn Simulation.run_until<E>(edit self, tick: Int, watch: fn(Int, Event) fails E) {
   while @tick < tick {
     is_idle = @network.in_flight.is_empty() and @network.nodes.all(node => node.is_quiet())
-    if is_idle { @tick = tick } else { @advance() }
+    if is_idle { @tick = tick } else { @advance(watch) }
   }
 }
 
-fn Simulation.advance(edit self) {
+fn Simulation.advance<E>(edit self, watch: fn(Int, Event) fails E) {
   // Timeouts come two average round trips apart.
   is_timeout = @tick % (4 * @conditions.delay) == 0
   for step in 0..@network.nodes.size {
@@ -70,15 +75,20 @@ fn Simulation.advance(edit self) {
   // Each message has the same chance in every tick, so there's no limit to how late one can be.
   // Going backward visits each once, and leaves the replies for the next tick.
   for at in reverse 0..@network.in_flight.size {
-    if @rng.below(@conditions.delay) == 0 { @deliver_or_lose(at) }
+    if @rng.below(@conditions.delay) == 0 { @deliver_or_lose(at, watch) }
   }
 }
 
-fn Simulation.deliver_or_lose(edit self, at: Size) {
+fn Simulation.deliver_or_lose<E>(edit self, at: Size, watch: fn(Int, Event) fails E) {
+  message = @network.in_flight[at]
   if @rng.below(100) < @conditions.loss_percent {
+    watch(@tick, :message(message, :lost))
     @traffic.lost += 1
     @network.lose(at)
   } else {
+    is_outdated =
+      message.body is :report(report) and report.round < @network.nodes[message.to].round
+    watch(@tick, :message(message, if is_outdated { :outdated } else { :delivered }))
     @traffic.delivered += 1
     @network.deliver(at)
   }

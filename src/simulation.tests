@@ -3,6 +3,10 @@ import ./requirement { Minutes, Point, Requirement }
 import ./samples { gap, hours, three_steps }
 import ./verdict { Reason }
 
+fn run_unwatched(order: Order, conditions: Conditions) -> Outcome {
+  run(order, conditions, (_, _) => {})
+}
+
 // The model tries every schedule of four steps in a day of eight minutes.
 const step_count = 4
 const day_length = 8
@@ -90,7 +94,7 @@ fn expect_simple_loop(reasons: [Reason]) {
 fn expect_to_match_model(order: Order, conditions: Conditions) -> Bool {
   requirements = final_requirements(order)
   schedules = workable_schedules(requirements)
-  match run(order, conditions).verdict {
+  match run_unwatched(order, conditions).verdict {
     :workable(windows) => {
       expect not schedules.is_empty()
       for step in 0..step_count {
@@ -140,13 +144,15 @@ fn delayed_truck(tick: Size) -> Order {
 
 test "messages are lost as often as was asked, and a seed repeats its run" {
   conditions = Conditions { seed: 7, loss_percent: 95, delay: 3 }
-  outcome = run(delayed_truck(5), conditions)
-  expect outcome == run(delayed_truck(5), conditions)
+  outcome = run_unwatched(delayed_truck(5), conditions)
+  expect outcome == run_unwatched(delayed_truck(5), conditions)
   expect 15 < outcome.traffic.lost / outcome.traffic.delivered < 25
-  expect run(delayed_truck(5), Conditions { ..conditions, loss_percent: 0 }).traffic.lost == 0
+  expect run_unwatched(delayed_truck(5), Conditions { ..conditions, loss_percent: 0 }).traffic.lost
+    == 0
 }
 
 test "a change in the far future doesn't have to be waited for" {
-  outcome = run(delayed_truck(1 << 55), Conditions { seed: 1, loss_percent: 20, delay: 3 })
+  outcome =
+    run_unwatched(delayed_truck(1 << 55), Conditions { seed: 1, loss_percent: 20, delay: 3 })
   expect outcome.round == 2 and outcome.tick > 1 << 55
 }
