@@ -156,3 +156,92 @@ test "a change in the far future doesn't have to be waited for" {
     run_unwatched(delayed_truck(1 << 55), Conditions { seed: 1, loss_percent: 20, delay: 3 })
   expect outcome.round == 2 and outcome.tick > 1 << 55
 }
+
+// Orders of this size have long chains that cross each other, but too many schedules to try.
+const tangled_steps = 14
+
+// The gaps are drawn around a hidden schedule, and now and then one leaves it out.
+fn tangled_requirement(edit rng: random.Rng, hidden: [Int], slot: Size, line: Size) -> Requirement {
+  name = "slot{slot}"
+  if slot < tangled_steps {
+    opens = hidden[slot] - rng.below(200)
+    return Requirement { ..hours(line, slot, opens, hidden[slot] + rng.below(200)), name }
+  }
+
+  from = rng.below(tangled_steps)
+  to = (from + 1 + rng.below(tangled_steps - 1)) % tangled_steps
+  middle = hidden[to] - hidden[from] + if rng.chance(0.05) { 25 } else { 0 }
+  Requirement { ..gap(line, from, to, middle - rng.below(10), middle + rng.below(10)), name }
+}
+
+fn tangled_order(edit rng: random.Rng) -> Order {
+  hidden = List.filled_by(tangled_steps, _ => 200 + rng.below(500))
+  slot_count = 2 * tangled_steps + rng.below(12)
+  var order = Order { steps: List.filled_by(tangled_steps, step => "s{step}") }, tick = 0
+  for slot in 0..slot_count {
+    order.requirements.push(tangled_requirement(edit rng, hidden, slot, slot))
+  }
+
+  for number in 0..rng.below(8) {
+    tick += rng.below(15)
+    stated = tangled_requirement(edit rng, hidden, rng.below(slot_count), slot_count + number)
+    order.changes.push(Change { tick, name: stated.name, replacement: stated })
+  }
+
+  order
+}
+
+// Floyd and Warshall's method. `most[a][b]` is how long after a that b can be, and midnight is
+// last.
+fn longest_gaps(requirements: [Requirement]) -> List<List<Int>> {
+  size = tangled_steps + 1
+  var most = List.filled_by(size, a => List.filled_by(size, b => if a == b { 0 } else { 1 << 40 }))
+  for rule in requirements {
+    a = if rule.from is :step(step) { step } else { tangled_steps }
+    b = if rule.to is :step(step) { step } else { tangled_steps }
+    if rule.most is some(limit) { most[a][b] = min(most[a][b], limit) }
+    if rule.least is some(limit) { most[b][a] = min(most[b][a], -limit) }
+  }
+
+  for via in 0..size {
+    for a in 0..size {
+      for b in 0..size { most[a][b] = min(most[a][b], most[a][via] + most[via][b]) }
+    }
+  }
+
+  most
+}
+
+fn has_negative_loop(most: [List<Int>]) -> Bool {
+  for point, row in most {
+    if row[point] < 0 { return true }
+  }
+
+  false
+}
+
+test "on tangled orders, the nodes agree with a central solver" {
+  set_time_limit(120s)
+  var rng = random.new(2), workable = 0
+  for seed in 0..3000 {
+    order = tangled_order(edit rng)
+    conditions = Conditions { seed, loss_percent: rng.below(70), delay: 1 + rng.below(5) }
+    most = longest_gaps(final_requirements(order))
+    midnight = tangled_steps
+    is_workable = not has_negative_loop(most)
+    match run_unwatched(order, conditions).verdict {
+      :workable(windows) => {
+        workable += 1
+        expect is_workable
+        expect windows.latest == most[midnight][..midnight]
+        expect windows.earliest == most[..midnight].map(row => -row[midnight])
+      }
+      :conflict(reasons) => {
+        expect not is_workable
+        expect_simple_loop(reasons)
+      }
+    }
+  }
+
+  expect 750 < workable < 2250
+}
