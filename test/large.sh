@@ -1,0 +1,28 @@
+#!/bin/sh
+# Runs the built program on a very long order, on the largest numbers, and on the worst network.
+set -eu
+
+awk 'BEGIN {
+  for (i = 0; i <= 1000; i++) print "step s" i " 00:00 to 00:00+30"
+  for (i = 1; i <= 1000; i++) print "gap" i ": s" i " 6m to 12m after s" (i - 1)
+  print "departure: s0 at 01:00"
+  print "promise: s1000 by 06:00+4"
+  print "tick 500 change departure: s0 at 02:00"
+}' > long
+"$PROGRAM" long > out
+grep -q '^s1000  *06:00+4  *06:00+4  *0m$' out
+
+# One more minute, and the conflict is the departure, every gap and the promise.
+echo 'tick 900 change departure: s0 at 02:01' >> long
+code=0
+"$PROGRAM" long > out || code=$?
+[ "$code" = 1 ]
+[ "$(grep -c '^line ' out)" = 1002 ]
+
+cat > extreme <<END
+step first 00:00 to 10:40+694444
+step last 00:00 to 10:40+694444
+tick 72057594037927936 add wait: last at least 1000000000m after first
+END
+"$PROGRAM" extreme --loss 99 --delay 100 > out
+grep -q '^last  *10:40+694444  *10:40+694444  *0m$' out
