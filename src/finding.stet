@@ -124,6 +124,6 @@ pub proof fn window_holds(window: Window, schedule: [Int]) {
   require every link in window.closing.links { link.is_met(schedule) }
   claim window.has(time_of(schedule, window.point()))
 
-  bound_holds(window.opening, schedule)
-  bound_holds(window.closing, schedule)
+  bound_holds(window.opening, schedule)  // The step is no earlier than its window.
+  bound_holds(window.closing, schedule)  // And it's no later.
 }

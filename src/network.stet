@@ -117,6 +117,7 @@ pub proof fn no_workable_minute_is_removed(network: Network, node: Node, schedul
   require network.is_in_newest_round(node), is_workable(schedule, network.requirements)
   claim node.finding is :window(window) and window.has(time_of(schedule, :step(node.step)))
 
+  // The node cites only what's in force, and the schedule meets all of that.
   withdrawn_is_never_cited(network, node)
   prove every link: Link {
     if node.finding.cites(link) { link.is_met(schedule) }

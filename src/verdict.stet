@@ -146,11 +146,4 @@ pub proof fn every_minute_works(
 
   spec schedule = windows.delayed(minute - windows.earliest[step])
   claim schedule[step] == minute and is_workable(schedule, requirements)
-
-  prove every point: Point {
-    time_of(schedule, point) == min(
-      time_of(windows.earliest, point) + minute - windows.earliest[step],
-      time_of(windows.latest, point),
-    )
-  }
 }
