@@ -13,3 +13,12 @@
 5. Lost, repeated and reordered messages may delay the answer, but never change the windows, or whether there's a conflict.
 
 ## Other rules
+- Both ends of every range are included.
+- `at most 2h after pick` sets no lower limit, so it also allows a time before picking. `0m to 2h` doesn't.
+- The order in which steps are listed requires nothing of their times. But a step talks to those listed next to it, as well as those it shares a gap with, so that a round or a conflict reaches everyone.
+- Both steps of a gap are told of a change to it in the same tick.
+- Any change starts a fresh round, even one that repeats the same numbers. Each node counts rounds for itself, so changes at different steps may share a round.
+- Only the state after the last change is answered. A conflict that a change mended shows only in the trace.
+- If there are several conflicts, one is reported, and the network's seed may decide which.
+- A range that ends before it starts, or a gap from a step to itself, is a mistake in the order, and not a conflict.
+- A time or a duration can be up to a billion minutes, and a tick up to 2^56. Loss stops at 99%, since nothing would settle at 100%, and the average delay at 100 ticks.

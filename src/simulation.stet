@@ -9,7 +9,7 @@ import ./verdict { Verdict }
 pub type Loss = Int where 0 <= it <= 99
 pub type Delay = Int where 1 <= it <= 100
 
-// `delay` is the average number of ticks that a message takes. At 1, none overtakes another.
+// `delay` is the average number of ticks that a message takes. At 1, each takes exactly one.
 pub data Conditions { seed: Int, loss_percent: Loss, delay: Delay }
 
 pub data Traffic { delivered: Int = 0, lost: Int = 0 }
