@@ -3,7 +3,7 @@ import random
 import ./network { Network }
 import ./node { Message }
 import ./order { Change, Order, in_force_after }
-import ./verdict { Verdict }
+import ./verdict { Verdict, right_verdicts_agree }
 
 // If every message were lost, the nodes would never settle.
 pub type Loss = Int where 0 <= it <= 99
@@ -52,6 +52,25 @@ pub fn run<E>(order: Order, conditions: Conditions, watch: fn(Int, Event) fails 
     }
 
     simulation.advance(watch)
+  }
+}
+
+fn run_unwatched(order: Order, conditions: Conditions) -> Outcome {
+  require order.steps.size > 0
+
+  run(order, conditions, (_, _) => {})
+}
+
+// Two runs of one order give the same answer, however their networks behave.
+pub proof fn network_never_changes_the_answer(order: Order, one: Conditions, other: Conditions) {
+  require order.steps.size > 0
+  claim if run_unwatched(order, one) returns first and run_unwatched(order, other) returns second {
+    first.verdict.agrees_with(second.verdict)
+  }
+
+  if run_unwatched(order, one) returns first and run_unwatched(order, other) returns second {
+    in_force = in_force_after(order.changes, order.requirements)
+    right_verdicts_agree(first.verdict, second.verdict, in_force, order.steps.size)
   }
 }
 

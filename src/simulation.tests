@@ -3,10 +3,6 @@ import ./requirement { Minutes, Point, Requirement }
 import ./samples { gap, hours, three_steps }
 import ./verdict { Reason }
 
-fn run_unwatched(order: Order, conditions: Conditions) -> Outcome {
-  run(order, conditions, (_, _) => {})
-}
-
 // The model tries every schedule of four steps in a day of eight minutes.
 const step_count = 4
 const day_length = 8

@@ -43,6 +43,14 @@ pub spec fn is_real_conflict(reasons: [Reason], requirements: [Requirement]) -> 
   }
 }
 
+// The same windows, or else two conflicts, which needn't be the same one.
+pub spec fn Verdict.agrees_with(self, other: Verdict) -> Bool {
+  match self {
+    :workable(_) => self == other
+    :conflict(_) => other is :conflict(_)
+  }
+}
+
 // Returns none while any node has news that a neighbor hasn't acknowledged.
 pub fn Verdict.of(network: Network) -> Verdict? {
   claim if result is some(verdict) {
@@ -146,4 +154,15 @@ pub proof fn every_minute_works(
 
   spec schedule = windows.delayed(minute - windows.earliest[step])
   claim schedule[step] == minute and is_workable(schedule, requirements)
+}
+
+// The requirements alone decide the answer, so nothing that happened on the way can change it.
+pub proof fn right_verdicts_agree(
+  one: Verdict,
+  other: Verdict,
+  requirements: [Requirement],
+  step_count: Int,
+) {
+  require one.is_right_for(requirements, step_count), other.is_right_for(requirements, step_count)
+  claim one.agrees_with(other)
 }
