@@ -1,6 +1,6 @@
 # Can We Still Make It
 
-Picking, packing, chilled storage and trucking run on separate systems, and each knows only its own hours and the permitted gaps to its neighbors. This command simulates them telling each other the earliest and latest times that are still possible, over a network that loses and reorders messages. It prints a workable window for every step, or a chain of requirements that can't all hold.
+Picking, packing, chilled storage and trucking run on separate systems, and each knows only its own hours and the permitted gaps to its neighbors. This command simulates them telling each other the earliest and latest times that are still possible, over a network that loses, reorders and repeats messages. It prints a workable window for every step, or a chain of requirements that can't all hold.
 
 ## Running it
 
@@ -29,7 +29,7 @@ Any minute of a window can be made to work, though choosing one may narrow the o
 
     Settled in round 2 at tick 46. Messages: 55 delivered, 16 lost.
 
-`--loss PERCENT` (20), `--delay TICKS` (3, on average) and `--seed N` (1) set the network. `--trace` prints every message, such as this conflict that arrives after its cause was withdrawn:
+`--loss PERCENT` (20), `--delay TICKS` (3, on average), `--repeat PERCENT` (0) and `--seed N` (1) set the network. `--trace` prints every message, such as this conflict that arrives after its cause was withdrawn:
 
     $ tmp/main examples/later-truck.order --trace --seed 3 --delay 2 | grep outdated
     tick 5    outdated   pack -> truck: #2, round 1, conflict of lines [1, 3, 4]

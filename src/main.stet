@@ -5,19 +5,20 @@ import system
 import ./order { Order }
 import ./parser
 import ./report
-import ./simulation { Conditions, Delay, Loss, Outcome }
+import ./simulation { Conditions, Delay, Loss, Outcome, Repeats }
 
 // Finds a workable window for each step of an order, or the requirements that conflict.
 data Options {
-  order: cli.File?,  // the order's file, or else standard input
-  loss: Loss = 20,   // the percentage of messages that are lost
-  delay: Delay = 3,  // the ticks that a message takes, on average
-  seed: Int = 1,     // chooses which messages are lost or late
-  trace: Bool,       // print each message and change first
+  order: cli.File?,     // the order's file, or else standard input
+  loss: Loss = 20,      // the percentage of messages that are lost
+  delay: Delay = 3,     // the ticks that a message takes, on average
+  repeat: Repeats = 0,  // the percentage of delivered messages that arrive again
+  seed: Int = 1,        // chooses which messages are lost, late or repeated
+  trace: Bool,          // print each message and change first
 }
 
 Options is cli.Cli {
-  order as "ORDER", loss as "--loss PERCENT", delay as "--delay TICKS"
+  order as "ORDER", loss as "--loss PERCENT", delay as "--delay TICKS", repeat as "--repeat PERCENT"
 }
 
 table Exit    | code: u8 {
@@ -36,7 +37,13 @@ fn read_order(file: cli.File?) -> Order {
 }
 
 fn simulate_and_print(order: Order, options: Options) -> Outcome {
-  conditions = Conditions { seed: options.seed, loss_percent: options.loss, delay: options.delay }
+  conditions = Conditions {
+    seed: options.seed,
+    loss_percent: options.loss,
+    delay: options.delay,
+    repeat_percent: options.repeat,
+  }
+
   outcome = simulation.run(order, conditions, (tick, event) => {
     if options.trace { print(report.event_text(tick, event, order.steps)) }
   })

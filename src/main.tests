@@ -15,7 +15,7 @@ fn run_groceries(more_lines: Str, options: Str = "") -> CommandResult {
 // Checks everything but the last line, which depends on the network.
 fn expect_answer(more_lines: Str, exit_code: u8, answer: Str) {
   with_tool(() => {
-    for options in ["", "--loss 0 --delay 1", "--loss 90 --delay 20 --seed 5"] {
+    for options in ["", "--loss 0 --delay 1", "--loss 90 --delay 20 --seed 5", "--repeat 80"] {
       ran = run_groceries(more_lines, options)
       expect ran.stdout.cut_text("\n\nSettled").0 == answer
       expect ran.exit_code == exit_code and ran.stderr == ""
@@ -105,6 +105,16 @@ test "a trace shows an old round's conflict arriving late, and being ignored" wi
   })
 }
 
+test "a message arrives twice only if --repeat asks for it" with scenarios {
+  with_tool(() => {
+    // Nothing is lost or late, so no node sends anything twice.
+    first_report = "deliver -> truck: #1, round 1, 08:00 to 13:00\n"
+    options = "--trace --loss 0 --delay 1"
+    expect run_groceries("", options).stdout.count(first_report) == 1
+    expect run_groceries("", "{options} --repeat 99").stdout.count(first_report) > 1
+  })
+}
+
 test "bad input exits with 2" with scenarios {
   with_tool(() => {
     expect run_command("x")
@@ -118,6 +128,7 @@ test "bad input exits with 2" with scenarios {
 
     expect run_command("groceries --loss 100").exit_code == 2
     expect run_command("groceries --delay 0").exit_code == 2
+    expect run_command("groceries --repeat 100").exit_code == 2
     expect run_command("--help").stdout.contains("usage")
   })
 }

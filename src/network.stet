@@ -1,5 +1,5 @@
 // The nodes of one order, and the messages on their way between them. The caller chooses what's
-// delivered or lost and in which order, so the claims here hold whatever the network does.
+// delivered, lost or repeated and when, so the claims here hold whatever the network does.
 import ./chain { conflict_is_real }
 import ./finding { window_holds }
 import ./node { Message, Node }
@@ -83,6 +83,13 @@ pub fn Network.lose(edit self, at: Size) {
   claim @requirements == old @requirements and @nodes.size == old @nodes.size
 
   _ = @in_flight.swap_remove(at)
+}
+
+// Adds a copy of `in_flight[at]`, which may be delivered at any later time.
+pub fn Network.repeat(edit self, at: Size) {
+  claim @requirements == old @requirements and @nodes.size == old @nodes.size
+
+  @in_flight.push(@in_flight[at])
 }
 
 // A step talks to those that it shares a gap with, and to those listed just before and after it.

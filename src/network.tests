@@ -38,3 +38,30 @@ test "a conflict reaches a step that shares no gap with the others" {
   drain(edit network)
   expect network.nodes.all(node => node.finding is :conflict(_) and node.is_quiet())
 }
+
+test "copies of a round's reports and acknowledgments change nothing in the next round" {
+  var network = Network(3, three_steps(100, 159))
+
+  // Every delivery leaves its copy behind, at the front of the list.
+  var copies = 0
+  loop {
+    for step in 0..3 { network.send(step) }
+    if copies == network.in_flight.size { break }
+    network.repeat(copies)
+    network.deliver(copies)
+    copies += 1
+  }
+
+  expect network.nodes.all(node => node.finding is :conflict(_) and node.is_quiet())
+
+  // The truck's new report is lost, and no copy passes for its acknowledgment.
+  network.revise(three_steps(100, 400))
+  network.send(2)
+  network.lose(copies)
+  drain(edit network)
+  expect not network.nodes[2].is_quiet()
+
+  network.time_out(2)
+  drain(edit network)
+  expect network.windows() == [(100, 340), (130, 370), (400, 400)]
+}

@@ -1,4 +1,4 @@
-// Runs an order's nodes, a tick at a time, over a network that loses and delays messages at random.
+// Runs an order's nodes, a tick at a time, over a network that loses, delays and repeats messages.
 import random
 import ./network { Network }
 import ./node { Message }
@@ -7,10 +7,14 @@ import ./verdict { Verdict, right_verdicts_agree }
 
 // If every message were lost, the nodes would never settle.
 pub type Loss = Int where 0 <= it <= 99
+
+// If every message were repeated, none would ever leave the network.
+pub type Repeats = Int where 0 <= it <= 99
+
 pub type Delay = Int where 1 <= it <= 100
 
 // `delay` is the average number of ticks that a message takes. At 1, each takes exactly one.
-pub data Conditions { seed: Int, loss_percent: Loss, delay: Delay }
+pub data Conditions { seed: Int, loss_percent: Loss, delay: Delay, repeat_percent: Repeats = 0 }
 
 pub data Traffic { delivered: Int = 0, lost: Int = 0 }
 pub data Outcome { verdict: Verdict, round: Int, tick: Int, traffic: Traffic }
@@ -109,6 +113,10 @@ fn Simulation.deliver_or_lose<E>(edit self, at: Size, watch: fn(Int, Event) fail
       message.body is :report(report) and report.round < @network.nodes[message.to].round
     watch(@tick, :message(message, if is_outdated { :outdated } else { :delivered }))
     @traffic.delivered += 1
+
+    // Without repeats no number is drawn, so a seed's run doesn't depend on this step.
+    is_repeated = @conditions.repeat_percent > 0 and @rng.below(100) < @conditions.repeat_percent
+    if is_repeated { @network.repeat(at) }
     @network.deliver(at)
   }
 }

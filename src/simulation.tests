@@ -76,6 +76,12 @@ fn random_order(edit rng: random.Rng) -> Order {
   order
 }
 
+// Half of these networks repeat messages.
+fn random_conditions(edit rng: random.Rng, seed: Int) -> Conditions {
+  repeat_percent = if seed % 2 == 0 { 0 } else { 1 + seed % 60 }
+  Conditions { seed, loss_percent: rng.below(70), delay: 1 + rng.below(5), repeat_percent }
+}
+
 // A loop that visits nothing twice has no requirement to spare.
 fn expect_simple_loop(reasons: [Reason]) {
   for at, reason in reasons {
@@ -123,7 +129,7 @@ test "thousands of orders agree with trying every schedule, and both verdicts ar
   set_time_limit(120s)
   var rng = random.new(1), workable = 0
   for seed in 0..3000 {
-    conditions = Conditions { seed, loss_percent: rng.below(70), delay: 1 + rng.below(5) }
+    conditions = random_conditions(edit rng, seed)
     if expect_to_match_model(random_order(edit rng), conditions) { workable += 1 }
   }
 
@@ -221,7 +227,7 @@ test "on tangled orders, the nodes agree with a central solver" {
   var rng = random.new(2), workable = 0
   for seed in 0..3000 {
     order = tangled_order(edit rng)
-    conditions = Conditions { seed, loss_percent: rng.below(70), delay: 1 + rng.below(5) }
+    conditions = random_conditions(edit rng, seed)
     most = longest_gaps(final_requirements(order))
     midnight = tangled_steps
     is_workable = not has_negative_loop(most)

@@ -24,5 +24,7 @@ step first 00:00 to 10:40+694444
 step last 00:00 to 10:40+694444
 tick 72057594037927936 add wait: last at least 1000000000m after first
 END
-"$PROGRAM" extreme --loss 99 --delay 100 > out
-grep -q '^last  *10:40+694444  *10:40+694444  *0m$' out
+for network in '--loss 99 --delay 100' '--loss 0 --delay 100 --repeat 99'; do
+  "$PROGRAM" extreme $network > out
+  grep -q '^last  *10:40+694444  *10:40+694444  *0m$' out
+done
