@@ -30,9 +30,46 @@ pub spec fn Finding.concerns(self, step: Size) -> Bool {
   if self is :window(window) { window.point() == :step(step) }
 }
 
+// A conflict leaves no minute, so it's as tight as anything.
+pub spec fn Finding.is_as_tight_as(self, other: Finding) -> Bool {
+  if self is :window(mine) {
+    other is :window(theirs)
+      and mine.point() == theirs.point()
+      and mine.opening.minutes >= theirs.opening.minutes
+      and mine.closing.minutes >= theirs.closing.minutes
+  }
+}
+
+// The window is inside the step's hours, and any other limit on its time of day.
+pub spec fn Finding.keeps_own_times(self, links: [Link]) -> Bool {
+  if self is :window(window) {
+    every link in links {
+      (if link.joins(:midnight, window.point()) { link.minutes <= window.opening.minutes })
+        and (if link.joins(window.point(), :midnight) { link.minutes <= window.closing.minutes })
+    }
+  }
+}
+
+// A neighbor's window and a link between the two steps rule out no minute of this window.
+pub spec fn Window.has_taken_in(self, theirs: Window, link: Link) -> Bool {
+  (if link.joins(theirs.point(), @point()) {
+    theirs.opening.minutes + link.minutes <= @opening.minutes
+  })
+    and (if link.joins(@point(), theirs.point()) {
+      link.minutes + theirs.closing.minutes <= @closing.minutes
+    })
+}
+
+// Nothing is left to learn from `heard`, be it a conflict or a bound across any of `links`.
+pub spec fn Finding.has_taken_in(self, heard: Finding, links: [Link]) -> Bool {
+  if self is :window(mine) {
+    heard is :window(theirs) and every link in links { mine.has_taken_in(theirs, link) }
+  }
+}
+
 // What a step knows before it has heard from anyone.
 pub fn Finding.alone(step: Size, links: [Link]) -> Finding {
-  claim result.concerns(step)
+  claim result.concerns(step) and result.keeps_own_times(links)
   claim every link: Link {
     if result.cites(link) { links.has(link) }
   }
@@ -55,6 +92,11 @@ pub fn Finding.tighten(edit self, heard: Finding, links: [Link]) -> Bool {
     }
   }
 
+  // It takes in all that's implied, and gives nothing back. So hearing the same again isn't news.
+  claim @has_taken_in(heard, links) and @is_as_tight_as(old self)
+  claim result == not (old self).has_taken_in(heard, links)
+  claim result or self == old self
+
   if self is :conflict(_) { return false }
   :window(theirs) = heard else {
     self = heard
@@ -62,7 +104,10 @@ pub fn Finding.tighten(edit self, heard: Finding, links: [Link]) -> Bool {
   }
 
   var is_news = false
-  for link in links {
+  for at, link in links {
+    invariant @has_taken_in(heard, links[..at]) and @is_as_tight_as(old self)
+    invariant if is_news { not (old self).has_taken_in(heard, links) } else { self == old self }
+
     if self is :window(mine) and mine.across(link, theirs) is some(tighter) {
       self = tighter
       is_news = true
@@ -75,6 +120,9 @@ pub fn Finding.tighten(edit self, heard: Finding, links: [Link]) -> Bool {
 // What's left of this window, given a neighbor's and a link. It's none if that takes nothing away.
 fn Window.across(self, link: Link, theirs: Window) -> Finding? {
   claim if result is some(:window(window)) { window.point() == @point() }
+  claim (result is none) == @has_taken_in(theirs, link)
+  claim if result is some(finding) { finding.is_as_tight_as(:window(self)) }
+  claim if result is some(:window(window)) { window.has_taken_in(theirs, link) }
 
   claim every cited: Link {
     if result is some(finding) and finding.cites(cited) {
@@ -114,6 +162,9 @@ fn judge(opening: Chain, closing: Chain) -> Finding {
 
 fn tightest(links: [Link], from: Point, to: Point) -> Link? {
   claim if result is some(link) { links.has(link) and link.from == from and link.to == to }
+  claim every other in links {
+    if other.joins(from, to) { result is some(link) and other.minutes <= link.minutes }
+  }
 
   links.filter(link => link.from == from and link.to == to).max_by(link => link.minutes)
 }

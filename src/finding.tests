@@ -54,3 +54,14 @@ test "gaps that contradict each other are caught in one lap, however long the ho
   ]
   expect summary(passed_along([0, 1, 0], requirements)) == "lines [3, 4]"
 }
+
+test "one report is taken across every link, whichever is the tightest" {
+  (first, second) = each(((20, 90), (30, 80)), ((30, 80), (20, 90)), ((20, 80), (30, 90)))
+  requirements = [
+    hours(1, 0, 100, 200),
+    hours(2, 1, 0, 999),
+    gap(3, 0, 1, first.0, first.1),
+    gap(4, 0, 1, second.0, second.1),
+  ]
+  expect summary(passed_along([0, 1], requirements)) == "130 to 280"
+}

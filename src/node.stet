@@ -25,10 +25,15 @@ pub type Node {
   pub readonly finding: Finding,
   neighbors: List<Neighbor>,
 }
-  claim @finding.concerns(@step)
+  claim @finding.concerns(@step) and @finding.keeps_own_times(@links)
 
 pub spec fn Message.cites(self, round: Int, link: Link) -> Bool {
   @body is :report(report) and report.round == round and report.finding.cites(link)
+}
+
+// The node has nothing left to learn from a finding that was made in `round`.
+pub spec fn Node.has_taken_in(self, round: Int, finding: Finding) -> Bool {
+  @round > round or (@round == round and @finding.has_taken_in(finding, @links))
 }
 
 pub fn Node.new(step: Size, links: [Link], neighbors: [Size]) -> Node {
@@ -49,9 +54,8 @@ pub fn Node.revise(edit self, links: [Link], neighbors: [Size]) {
   }
 
   if links == @links { return }
-  @links = links
   @neighbors = uninformed(neighbors)
-  @start_round(@round + 1)
+  @start_round(@round + 1, links)
 }
 
 // Takes in a message, and returns the reply if it needs one.
@@ -59,6 +63,12 @@ pub fn Node.receive(edit self, message: Message) -> Message? {
   claim @step == old @step and @links == old @links and @round >= old @round
   claim if result is some(reply) { reply.body is :acknowledgment(_) }
   claim if message.body is :report(report) and report.round < old @round { self == old self }
+
+  // One delivery is enough, and a second changes nothing.
+  claim if message.body is :report(report) {
+    @has_taken_in(report.round, report.finding)
+      and (self == old self) == (old self).has_taken_in(report.round, report.finding)
+  }
 
   // Nothing carries over from one round to another, whether it was remembered or heard.
   claim every link: Link {
@@ -71,7 +81,7 @@ pub fn Node.receive(edit self, message: Message) -> Message? {
 
   match message.body {
     :report(report) => {
-      if report.round > @round { @start_round(report.round) }
+      if report.round > @round { @start_round(report.round, @links) }
       if report.round == @round and @finding.tighten(report.finding, @links) { @version += 1 }
       Message { from: @step, to: message.from, body: :acknowledgment(report.version) }
     }
@@ -116,8 +126,9 @@ pub fn Node.is_quiet(self) -> Bool {
   @neighbors.all(neighbor => neighbor.acknowledged == @version)
 }
 
-fn Node.start_round(edit self, round: Int) {
+fn Node.start_round(edit self, round: Int, links: [Link]) {
   @round = round
+  @links = links
   @version += 1
   @finding = Finding.alone(@step, @links)
 }

@@ -18,11 +18,11 @@ pub data Requirement {
   to: Point,
   least: Minutes?,
   most: Minutes?,
-}
+} where from != to
 
 // One side of the requirement on `line`: `to` happens at least `minutes` after `from`. An upper
 // limit points backward, so "pack at most 45m after pick" is "pick at least -45m after pack".
-pub data Link { line: Size, from: Point, to: Point, minutes: Minutes }
+pub data Link { line: Size, from: Point, to: Point, minutes: Minutes } where from != to
 
 // A schedule lists the minute at which each step happens.
 pub spec fn time_of(schedule: [Int], point: Point) -> Int {
@@ -44,6 +44,8 @@ pub spec fn is_workable(schedule: [Int], requirements: [Requirement]) -> Bool {
 pub spec fn Link.is_met(self, schedule: [Int]) -> Bool {
   time_of(schedule, @from) + @minutes <= time_of(schedule, @to)
 }
+
+pub spec fn Link.joins(self, from: Point, to: Point) -> Bool { @from == from and @to == to }
 
 pub fn Requirement.lower_link(self) -> Link? {
   Link { line: @line, from: @from, to: @to, minutes: try @least }
