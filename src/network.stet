@@ -29,6 +29,33 @@ pub type Network {
     }
   }
 
+  // An acknowledgment can be trusted, however late it is and however often it arrives.
+  claim acknowledgments_are_true(@nodes)
+  claim every message in @in_flight { is_true(message, @nodes) }
+
+// A neighbor that has acknowledged a node's latest report has nothing left to learn from that node.
+pub spec fn acknowledgments_are_true(nodes: [Node]) -> Bool {
+  every node in nodes {
+    every other in nodes {
+      if node.is_acknowledged_by(other.step) { other.has_taken_in(node.round, node.finding) }
+    }
+  }
+}
+
+// A message is about an earlier version of a node's report, or else it's true of the latest.
+pub spec fn is_true(message: Message, nodes: [Node]) -> Bool {
+  sender = nodes.get(message.from) else return false
+  receiver = nodes.get(message.to) else return true  // It can never be delivered.
+  match message.body {
+    :report(report) => report.version < sender.version
+      or (report.version == sender.version
+        and report.round == sender.round
+        and report.finding == sender.finding)
+    :acknowledgment(version) => version < receiver.version
+      or (version == receiver.version and sender.has_taken_in(receiver.round, receiver.finding))
+  }
+}
+
 // Some node in this round still has the link, or else a later round has begun.
 pub spec fn is_accounted_for(link: Link, round: Int, nodes: [Node]) -> Bool {
   any node in nodes {

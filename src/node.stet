@@ -26,6 +26,7 @@ pub type Node {
   neighbors: List<Neighbor>,
 }
   claim @finding.concerns(@step) and @finding.keeps_own_times(@links)
+  claim @version > 0 and every neighbor in @neighbors { neighbor.acknowledged <= @version }
 
 pub spec fn Message.cites(self, round: Int, link: Link) -> Bool {
   @body is :report(report) and report.round == round and report.finding.cites(link)
@@ -36,8 +37,37 @@ pub spec fn Node.has_taken_in(self, round: Int, finding: Finding) -> Bool {
   @round > round or (@round == round and @finding.has_taken_in(finding, @links))
 }
 
+pub spec fn Node.talks_to(self, step: Size) -> Bool {
+  any neighbor in @neighbors { neighbor.step == step }
+}
+
+// That step has acknowledged this node's latest report.
+pub spec fn Node.is_acknowledged_by(self, step: Size) -> Bool {
+  any neighbor in @neighbors { neighbor.step == step and neighbor.acknowledged == @version }
+}
+
+// How a node may change over time. Within a round it only tightens, and all news has a new version.
+pub spec fn Node.follows(self, earlier: Node) -> Bool {
+  is_same_round = @round == earlier.round and @links == earlier.links
+  is_unchanged = @version == earlier.version and is_same_round and @finding == earlier.finding
+  has_advanced =
+    @round > earlier.round or (is_same_round and @finding.is_as_tight_as(earlier.finding))
+
+  @step == earlier.step and (is_unchanged or (@version > earlier.version and has_advanced))
+}
+
+pub spec fn Node.differs_only_in_sending(self, earlier: Node) -> Bool {
+  self == Node { ..earlier, neighbors: @neighbors }
+    and @neighbors.size == earlier.neighbors.size
+    and every at, neighbor in @neighbors {
+      neighbor == Neighbor { ..earlier.neighbors[at], sent: neighbor.sent }
+    }
+}
+
 pub fn Node.new(step: Size, links: [Link], neighbors: [Size]) -> Node {
   claim result.step == step and result.links == links
+  claim every other in neighbors { result.talks_to(other) }
+  claim every other: Size { not result.is_acknowledged_by(other) }
   claim every link: Link {
     if result.finding.cites(link) { links.has(link) }
   }
@@ -47,10 +77,15 @@ pub fn Node.new(step: Size, links: [Link], neighbors: [Size]) -> Node {
 
 // Gives the node its requirements as they now stand. If they differ, it starts a fresh round.
 pub fn Node.revise(edit self, links: [Link], neighbors: [Size]) {
-  claim @step == old @step and @links == links
+  claim @follows(old self) and @links == links
   claim if links == old @links { self == old self } else { @round > old @round }
   claim every link: Link {
     if links != old @links and @finding.cites(link) { links.has(link) }
+  }
+
+  claim if links != old @links {
+    (every other in neighbors { @talks_to(other) })
+      and every other: Size { not @is_acknowledged_by(other) }
   }
 
   if links == @links { return }
@@ -60,8 +95,26 @@ pub fn Node.revise(edit self, links: [Link], neighbors: [Size]) {
 
 // Takes in a message, and returns the reply if it needs one.
 pub fn Node.receive(edit self, message: Message) -> Message? {
-  claim @step == old @step and @links == old @links and @round >= old @round
-  claim if result is some(reply) { reply.body is :acknowledgment(_) }
+  proved require if message.body is :acknowledgment(version) { version <= @version }
+  claim @follows(old self) and @links == old @links
+  claim every other: Size { @talks_to(other) == (old self).talks_to(other) }
+
+  // Every report is acknowledged, and nothing else.
+  claim match message.body {
+    :report(report) => result
+      == Message { from: @step, to: message.from, body: :acknowledgment(report.version) }
+    :acknowledgment(_) => result is none
+  }
+
+  // Only an acknowledgment of the latest report counts, and only for its sender.
+  claim every other: Size {
+    if @is_acknowledged_by(other) {
+      @version == old @version
+        and ((old self).is_acknowledged_by(other)
+          or (other == message.from and message.body == :acknowledgment(@version)))
+    }
+  }
+
   claim if message.body is :report(report) and report.round < old @round { self == old self }
 
   // One delivery is enough, and a second changes nothing.
@@ -98,9 +151,10 @@ pub fn Node.receive(edit self, message: Message) -> Message? {
 
 // Returns a report for each neighbor that is owed one.
 pub fn Node.send(edit self) -> List<Message> {
-  claim self == Node { ..old self, neighbors: @neighbors }
+  claim @differs_only_in_sending(old self)
   claim every message in result {
-    message.body is :report(report) and report.round == @round and report.finding == @finding
+    message.from == @step
+      and message.body == :report(Report { round: @round, version: @version, finding: @finding })
   }
 
   var messages = List<Message>()
@@ -116,13 +170,17 @@ pub fn Node.send(edit self) -> List<Message> {
 
 // Treats every report that hasn't been acknowledged as lost, so that `send` repeats it.
 pub fn Node.time_out(edit self) {
-  claim self == Node { ..old self, neighbors: @neighbors }
+  claim @differs_only_in_sending(old self)
 
   for edit neighbor in @neighbors { neighbor.sent = neighbor.acknowledged }
 }
 
 // Whether every neighbor has acknowledged all that this node knows.
 pub fn Node.is_quiet(self) -> Bool {
+  claim every other: Size {
+    if result and @talks_to(other) { @is_acknowledged_by(other) }
+  }
+
   @neighbors.all(neighbor => neighbor.acknowledged == @version)
 }
 
