@@ -15,6 +15,8 @@ pub type Network {
     every link in node.links { is_given(link, @requirements) }
   }
 
+  claim every node in @nodes { is_connected(node, @nodes.size) }
+
   // Whatever a node believes or a message says is either up to date or from an outdated round.
   claim every node in @nodes {
     every link: Link {
@@ -32,6 +34,19 @@ pub type Network {
   // An acknowledgment can be trusted, however late it is and however often it arrives.
   claim acknowledgments_are_true(@nodes)
   claim every message in @in_flight { is_true(message, @nodes) }
+
+pub spec fn is_connected(node: Node, step_count: Int) -> Bool {
+  every other: Size {
+    if other < step_count and must_talk(node.step, other, node.links) { node.talks_to(other) }
+  }
+}
+
+// The two steps are listed next to each other, or share a gap.
+pub spec fn must_talk(step: Size, other: Size, links: [Link]) -> Bool {
+  other == step - 1 or other == step + 1 or any link in links {
+    link.joins(:step(step), :step(other)) or link.joins(:step(other), :step(step))
+  }
+}
 
 // A neighbor that has acknowledged a node's latest report has nothing left to learn from that node.
 pub spec fn acknowledgments_are_true(nodes: [Node]) -> Bool {
@@ -68,6 +83,8 @@ pub fn Network.new(step_count: Size, requirements: [Requirement]) -> Network {
 
   var nodes = List<Node>()
   for step in 0..step_count {
+    invariant every node in nodes { is_connected(node, step_count) }
+
     links = local_links(step, requirements)
     nodes.push(Node(step, links, neighbors_of(step, step_count, links)))
   }
@@ -119,9 +136,16 @@ pub fn Network.repeat(edit self, at: Size) {
   @in_flight.push(@in_flight[at])
 }
 
+// Whether every node's latest report has been acknowledged by all its neighbors.
+pub fn Network.is_quiet(self) -> Bool { @nodes.all(node => node.is_quiet()) }
+
 // A step talks to those that it shares a gap with, and to those listed just before and after it.
 // So a new round or a conflict reaches every step, even if the gaps don't join them all.
 fn neighbors_of(step: Size, step_count: Size, links: [Link]) -> List<Size> {
+  claim every other in 0..step_count {
+    if must_talk(step, other, links) { result.has(other) }
+  }
+
   var neighbors = Set<Size>()
   if step > 0 { neighbors.add(step - 1) }
   if step + 1 < step_count { neighbors.add(step + 1) }
@@ -161,4 +185,38 @@ pub proof fn no_workable_minute_is_removed(network: Network, node: Node, schedul
     :window(window) => window_holds(window, schedule)
     :conflict(conflict) => conflict_is_real(conflict, schedule)
   }
+}
+
+// Quiet nodes are all in one round, and if any has a conflict, every one has heard of a conflict.
+pub proof fn quiet_nodes_agree(network: Network) {
+  require network.is_quiet()
+  claim every node in network.nodes {
+    every other in network.nodes { agree(node, other) }
+  }
+
+  // Each step talks to the next, so agreement spreads down the list.
+  prove every step in 0..network.nodes.size { agree(network.nodes[0], network.nodes[step]) } by {
+    agrees_with_first(network, step)
+  }
+}
+
+pub spec fn agree(node: Node, other: Node) -> Bool {
+  node.round == other.round and (node.finding is :conflict(_)) == (other.finding is :conflict(_))
+}
+
+proof fn agrees_with_first(network: Network, step: Size) {
+  require network.is_quiet(), step < network.nodes.size
+  claim agree(network.nodes[0], network.nodes[step])
+
+  if step > 0 {
+    agrees_with_first(network, step - 1)
+    neighbor_has_heard(network, step - 1, step)
+    neighbor_has_heard(network, step, step - 1)
+  }
+}
+
+proof fn neighbor_has_heard(network: Network, step: Size, other: Size) {
+  require network.is_quiet(), step < network.nodes.size, other < network.nodes.size
+  require must_talk(step, other, network.nodes[step].links)
+  claim network.nodes[other].has_taken_in(network.nodes[step].round, network.nodes[step].finding)
 }

@@ -80,7 +80,7 @@ pub proof fn network_never_changes_the_answer(order: Order, one: Conditions, oth
 
 fn Simulation.run_until<E>(edit self, tick: Int, watch: fn(Int, Event) fails E) {
   while @tick < tick {
-    is_idle = @network.in_flight.is_empty() and @network.nodes.all(node => node.is_quiet())
+    is_idle = @network.in_flight.is_empty() and @network.is_quiet()
     if is_idle { @tick = tick } else { @advance(watch) }
   }
 }

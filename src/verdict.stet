@@ -1,6 +1,8 @@
 // The answer, as it's read from the nodes once they've settled.
 import ./chain { Conflict, conflict_is_real }
-import ./network { Network, no_workable_minute_is_removed, withdrawn_is_never_cited }
+import ./network {
+  Network, no_workable_minute_is_removed, quiet_nodes_agree, withdrawn_is_never_cited,
+}
 import ./requirement { Link, Point, Requirement, is_given, is_workable, time_of }
 
 pub type Verdict = workable(Windows) | conflict(List<Reason>)
@@ -57,12 +59,21 @@ pub fn Verdict.of(network: Network) -> Verdict? {
     verdict.is_right_for(network.requirements, network.nodes.size)
   }
 
-  nodes = network.nodes
-  if not nodes.all(node => node.is_quiet()) { return none }
-  if nodes.any(node => node.round != nodes[0].round) { panic("quiet nodes share a round") }
+  claim (result is not none) == network.is_quiet()
+
+  // By then every node is in the newest round, and has come to the same kind of answer.
+  claim if result is some(verdict) {
+    every node in network.nodes {
+      network.is_in_newest_round(node)
+        and (node.finding is :conflict(_)) == (verdict is :conflict(_))
+    }
+  }
+
+  if not network.is_quiet() { return none }
+  proof quiet_nodes_agree(network)
 
   var earliest = List<Int>(), latest = List<Int>()
-  for step, node in nodes {
+  for step, node in network.nodes {
     invariant earliest.size == step and latest.size == step
     invariant every schedule: [Int] {
       if is_workable(schedule, network.requirements) {
