@@ -37,6 +37,8 @@ fn read_order(file: cli.File?) -> Order {
 }
 
 fn simulate_and_print(order: Order, options: Options) -> Outcome {
+  proved require order.is_well_formed()
+
   conditions = Conditions {
     seed: options.seed,
     loss_percent: options.loss,

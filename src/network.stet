@@ -11,6 +11,7 @@ pub type Network {
   pub readonly in_flight: List<Message> = [],
 }
   claim every step, node in @nodes { node.step == step }
+  claim every requirement in @requirements { requirement.is_among(@nodes.size) }
   claim every node in @nodes {
     every link in node.links { is_given(link, @requirements) }
   }
@@ -79,6 +80,7 @@ pub spec fn is_accounted_for(link: Link, round: Int, nodes: [Node]) -> Bool {
 }
 
 pub fn Network.new(step_count: Size, requirements: [Requirement]) -> Network {
+  proved require every requirement in requirements { requirement.is_among(step_count) }
   claim result.requirements == requirements and result.nodes.size == step_count
 
   var nodes = List<Node>()
@@ -94,6 +96,7 @@ pub fn Network.new(step_count: Size, requirements: [Requirement]) -> Network {
 
 // Replaces the requirements. Only a node whose own requirements differ notices.
 pub fn Network.revise(edit self, requirements: [Requirement]) {
+  proved require every requirement in requirements { requirement.is_among(@nodes.size) }
   claim @requirements == requirements and @nodes.size == old @nodes.size
 
   @requirements = requirements

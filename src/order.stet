@@ -12,6 +12,16 @@ pub data Order {
 // one. `tick` is the network's time, which has nothing to do with the schedule's minutes.
 pub data Change { tick: Size, name: Text, replacement: Requirement? }
 
+// It has steps, and requires nothing of a step that it doesn't have.
+pub spec fn Order.is_well_formed(self) -> Bool { @steps.size > 0 and @names_only_its_steps() }
+
+pub spec fn Order.names_only_its_steps(self) -> Bool {
+  (every requirement in @requirements { requirement.is_among(@steps.size) })
+    and every change in @changes {
+      if change.replacement is some(replacement) { replacement.is_among(@steps.size) }
+    }
+}
+
 pub spec fn in_force_after(changes: [Change], first: [Requirement]) -> [Requirement] {
   change = changes.last() else return first
   changed(in_force_after(changes[..changes.size - 1], first), change)

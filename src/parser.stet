@@ -53,9 +53,10 @@ type Parser {
   line: Size = 0,
   in_force: Set<Text> = Set(),  // The requirements' names, as of this line.
 }
+  claim @order.names_only_its_steps()
 
 pub fn parse(text: Str) -> Order {
-  claim if succeeds { result.steps.size > 0 }
+  claim if succeeds { result.is_well_formed() }
 
   var parser = Parser {}
   for line in text.trim_prefix("\u{FEFF}").lines() {

@@ -24,6 +24,15 @@ pub data Requirement {
 // limit points backward, so "pack at most 45m after pick" is "pick at least -45m after pack".
 pub data Link { line: Size, from: Point, to: Point, minutes: Minutes } where from != to
 
+pub spec fn Point.is_among(self, step_count: Int) -> Bool {
+  if self is :step(step) { step < step_count }
+}
+
+// It names no step that doesn't exist, so some node is told of it.
+pub spec fn Requirement.is_among(self, step_count: Int) -> Bool {
+  @from.is_among(step_count) and @to.is_among(step_count)
+}
+
 // A schedule lists the minute at which each step happens.
 pub spec fn time_of(schedule: [Int], point: Point) -> Int {
   match point {

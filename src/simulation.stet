@@ -34,7 +34,7 @@ type Simulation {
 // Runs until every change has happened and the nodes have settled. `watch` is given each event,
 // with its tick, and only it can make the run fail.
 pub fn run<E>(order: Order, conditions: Conditions, watch: fn(Int, Event) fails E) -> Outcome {
-  require order.steps.size > 0
+  proved require order.is_well_formed()
   spec in_force = in_force_after(order.changes, order.requirements)
   claim if succeeds { result.verdict.is_right_for(in_force, order.steps.size) }
 
@@ -60,14 +60,14 @@ pub fn run<E>(order: Order, conditions: Conditions, watch: fn(Int, Event) fails 
 }
 
 fn run_unwatched(order: Order, conditions: Conditions) -> Outcome {
-  require order.steps.size > 0
+  proved require order.is_well_formed()
 
   run(order, conditions, (_, _) => {})
 }
 
 // Two runs of one order give the same answer, however their networks behave.
 pub proof fn network_never_changes_the_answer(order: Order, one: Conditions, other: Conditions) {
-  require order.steps.size > 0
+  require order.is_well_formed()
   claim if run_unwatched(order, one) returns first and run_unwatched(order, other) returns second {
     first.verdict.agrees_with(second.verdict)
   }
