@@ -25,6 +25,12 @@ pub spec fn Finding.cites(self, link: Link) -> Bool {
   }
 }
 
+pub spec fn Finding.runs(self, earliest: Int, latest: Int) -> Bool {
+  self is :window(window)
+    and window.opening.minutes == earliest
+    and -window.closing.minutes == latest
+}
+
 // A conflict concerns every step.
 pub spec fn Finding.concerns(self, step: Size) -> Bool {
   if self is :window(window) { window.point() == :step(step) }

@@ -3,7 +3,9 @@
 import ./chain { conflict_is_real }
 import ./finding { window_holds }
 import ./node { Message, Node }
-import ./requirement { Link, Requirement, is_given, is_workable, local_links, time_of }
+import ./requirement {
+  Link, Requirement, has_all_links, is_given, is_workable, local_links, time_of,
+}
 
 pub type Network {
   pub readonly requirements: List<Requirement>,  // Those in force. No node sees them all.
@@ -16,6 +18,7 @@ pub type Network {
     every link in node.links { is_given(link, @requirements) }
   }
 
+  claim every node in @nodes { has_all_links(node.step, node.links, @requirements) }
   claim every node in @nodes { is_connected(node, @nodes.size) }
 
   // Whatever a node believes or a message says is either up to date or from an outdated round.
@@ -222,4 +225,45 @@ proof fn neighbor_has_heard(network: Network, step: Size, other: Size) {
   require network.is_quiet(), step < network.nodes.size, other < network.nodes.size
   require must_talk(step, other, network.nodes[step].links)
   claim network.nodes[other].has_taken_in(network.nodes[step].round, network.nodes[step].finding)
+}
+
+// Every node has a window, and these are their ends.
+pub spec fn Network.has_windows(self, earliest: [Int], latest: [Int]) -> Bool {
+  earliest.size == @nodes.size
+    and latest.size == @nodes.size
+    and every step, node in @nodes { node.finding.runs(earliest[step], latest[step]) }
+}
+
+// Quiet nodes have nothing left to tighten: their earliest times form a workable schedule, and so
+// do their latest.
+pub proof fn quiet_nodes_have_finished(network: Network, earliest: [Int], latest: [Int]) {
+  require network.is_quiet(), network.has_windows(earliest, latest)
+  claim is_workable(earliest, network.requirements) and is_workable(latest, network.requirements)
+
+  prove every requirement in network.requirements {
+    requirement.is_met(earliest) and requirement.is_met(latest)
+  } by {
+    if requirement.lower_link() is some(link) { link_is_met(network, earliest, latest, link) }
+    if requirement.upper_link() is some(link) { link_is_met(network, earliest, latest, link) }
+  }
+}
+
+proof fn link_is_met(network: Network, earliest: [Int], latest: [Int], link: Link) {
+  require network.is_quiet(), network.has_windows(earliest, latest)
+  require is_given(link, network.requirements)
+  claim link.is_met(earliest) and link.is_met(latest)
+
+  // A time of day is kept by its own step. A gap is kept because each end has heard from the other.
+  if link.from is :step(from) {
+    prove from < network.nodes.size and network.nodes[from].links.has(link)
+  }
+
+  if link.to is :step(to) {
+    prove to < network.nodes.size and network.nodes[to].links.has(link)
+  }
+
+  if link.from is :step(from) and link.to is :step(to) {
+    neighbor_has_heard(network, from, to)
+    neighbor_has_heard(network, to, from)
+  }
 }

@@ -76,10 +76,21 @@ pub spec fn is_given(link: Link, requirements: [Requirement]) -> Bool {
   any requirement in requirements { requirement.gives(link) }
 }
 
+// No side of a requirement that names the step is missing from `links`.
+pub spec fn has_all_links(step: Size, links: [Link], requirements: [Requirement]) -> Bool {
+  every requirement in requirements {
+    if requirement.from == :step(step) or requirement.to == :step(step) {
+      (if requirement.lower_link() is some(link) { links.has(link) })
+        and (if requirement.upper_link() is some(link) { links.has(link) })
+    }
+  }
+}
+
 // All that one step's system is told: its own times, and its gaps to other steps.
 pub fn local_links(step: Size, requirements: [Requirement]) -> List<Link> {
   claim every link in result { is_given(link, requirements) }
   claim every link in result { link.from == :step(step) or link.to == :step(step) }
+  claim has_all_links(step, result, requirements)
 
   var links = List<Link>()
   for requirement in requirements {

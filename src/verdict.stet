@@ -1,9 +1,10 @@
 // The answer, as it's read from the nodes once they've settled.
 import ./chain { Conflict, conflict_is_real }
 import ./network {
-  Network, no_workable_minute_is_removed, quiet_nodes_agree, withdrawn_is_never_cited,
+  Network, no_workable_minute_is_removed, quiet_nodes_agree, quiet_nodes_have_finished,
+  withdrawn_is_never_cited,
 }
-import ./requirement { Link, Point, Requirement, is_given, is_workable, time_of }
+import ./requirement { Link, Requirement, is_given, is_workable }
 
 pub type Verdict = workable(Windows) | conflict(List<Reason>)
 
@@ -75,6 +76,10 @@ pub fn Verdict.of(network: Network) -> Verdict? {
   var earliest = List<Int>(), latest = List<Int>()
   for step, node in network.nodes {
     invariant earliest.size == step and latest.size == step
+    invariant every done in 0..step {
+      network.nodes[done].finding.runs(earliest[done], latest[done])
+    }
+
     invariant every schedule: [Int] {
       if is_workable(schedule, network.requirements) {
         every done in 0..step {
@@ -101,11 +106,7 @@ pub fn Verdict.of(network: Network) -> Verdict? {
     }
   }
 
-  // That quiet nodes have nothing left to tighten isn't proved, so it's checked on every run.
-  if not meets_all(earliest, network.requirements) or not meets_all(latest, network.requirements) {
-    panic("quiet nodes have finished tightening")
-  }
-
+  proof quiet_nodes_have_finished(network, earliest, latest)
   :workable(Windows { earliest, latest })
 }
 
@@ -127,25 +128,6 @@ fn reasons_for(conflict: Conflict, requirements: [Requirement]) -> List<Reason> 
   }
 
   reasons
-}
-
-fn meets_all(schedule: [Int], requirements: [Requirement]) -> Bool {
-  claim result == is_workable(schedule, requirements)
-
-  for requirement in requirements {
-    gap = minute_at(schedule, requirement.to) - minute_at(schedule, requirement.from)
-    if requirement.least is some(least) and gap < least { return false }
-    if requirement.most is some(most) and gap > most { return false }
-  }
-
-  true
-}
-
-fn minute_at(schedule: [Int], point: Point) -> Int {
-  match point {
-    :midnight => 0
-    :step(step) => schedule[step]
-  }
 }
 
 // The earliest schedule put off by `delay` minutes, with each step stopping at its latest time.
