@@ -15,12 +15,19 @@ pub type Chain {
 // A loop of links, by which something would have to happen later than itself.
 pub type Conflict { pub readonly chain: Chain }
   claim @chain.from == @chain.to and @chain.minutes > 0
+  claim leaves_nothing_twice(@chain.links)
 
 pub spec fn is_path(links: [Link], from: Point, to: Point) -> Bool {
   links.size > 0
     and links[0].from == from
     and links[links.size - 1].to == to
     and every at in 1..links.size { links[at - 1].to == links[at].from }
+}
+
+pub spec fn leaves_nothing_twice(links: [Link]) -> Bool {
+  every later in 0..links.size {
+    every earlier in 0..later { links[earlier].from != links[later].from }
+  }
 }
 
 pub fn Chain.of(link: Link) -> Chain {
@@ -37,7 +44,7 @@ pub fn Chain.then(self, next: Chain) -> Chain {
   Chain { from: @from, to: next.to, minutes: @minutes + next.minutes, links: @links + next.links }
 }
 
-// The part of the chain that leaves `point` and comes back to it, if that part is a conflict.
+// The conflict in the part of the chain that leaves `point` and comes back, if that part is over.
 pub fn Chain.conflict_at(self, point: Point) -> Conflict? {
   claim if result is some(conflict) {
     every link in conflict.chain.links { @links.has(link) }
@@ -51,21 +58,43 @@ pub fn Chain.conflict_at(self, point: Point) -> Conflict? {
   minutes = links.sum(link => link.minutes)
   if minutes <= 0 { return none }
 
-  Conflict { chain: Chain { from: point, to: point, minutes, links } }
+  Conflict.within(Chain { from: point, to: point, minutes, links })
 }
 
-// Blames a smaller loop inside this one, if that's enough, so that no bystander is listed.
+// Finds a loop inside this one that visits nothing twice, so that no bystander is listed.
 pub fn Conflict.within(whole: Chain) -> Conflict {
   require whole.from == whole.to and whole.minutes > 0
   claim every link in result.chain.links { whole.links.has(link) }
 
-  var reached = Set<Point>()
-  for link in whole.links {
-    if reached.has(link.to) and whole.conflict_at(link.to) is some(conflict) { return conflict }
-    reached.add(link.to)
+  // The links so far, less the detours that came back without gaining a minute.
+  var route = List<Link>()
+  for at, link in whole.links {
+    invariant if route.is_empty() {
+      point_at(whole, at) == whole.from
+    } else {
+      is_path(route, whole.from, point_at(whole, at))
+    }
+
+    invariant leaves_nothing_twice(route)
+    invariant every kept in route { whole.links.has(kept) and kept.from != point_at(whole, at) }
+    invariant route.sum(kept => kept.minutes) >= whole.links[..at].sum(kept => kept.minutes)
+
+    route.push(link)
+    start = route.find_where(kept => kept.from == link.to) else continue
+    links = route.split_off(start)
+    minutes = links.sum(kept => kept.minutes)
+    if minutes > 0 {
+      return Conflict { chain: Chain { from: link.to, to: link.to, minutes, links } }
+    }
   }
 
-  Conflict { chain: whole }
+  prove false  // Loops that gain nothing can't add up to one that's over.
+  never
+}
+
+// Where the chain is after `count` of its links.
+spec fn point_at(chain: Chain, count: Int) -> Point {
+  chain.links.get(count - 1)?.to else chain.from
 }
 
 // A schedule that meets each of a chain's links meets the bound that they add up to.

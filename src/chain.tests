@@ -25,7 +25,12 @@ test "a conflict leaves out the links before and after its loop" {
   expect chain.conflict_at(:step(each(0, 2, 3, 4))) is none
 }
 
-test "an inner loop takes the blame only if it's a conflict by itself" {
-  expect Conflict.within(hops([(5, 1), (20, 2), (-15, 1), (-6, 0)])).chain.links.size == 2
-  expect Conflict.within(hops([(7, 1), (20, 2), (-20, 1), (-6, 0)])).chain.links.size == 4
+fn lines_blamed(stops: [(Minutes, Size)]) -> List<Size> {
+  Conflict.within(hops(stops)).chain.links.map(link => link.line)
+}
+
+test "an inner loop takes the blame if it's a conflict by itself, and is left out if it isn't" {
+  expect lines_blamed([(5, 1), (20, 2), (-15, 1), (-6, 0)]) == [2, 3]
+  expect lines_blamed([(7, 1), (20, 2), (-20, 1), (-6, 0)]) == [1, 4]
+  expect lines_blamed([(7, 1), (-7, 0), (3, 2), (-2, 0)]) == [3, 4]
 }
