@@ -18,7 +18,7 @@ pub data Requirement {
   to: Point,
   least: Minutes?,
   most: Minutes?,
-} where from != to
+} where from != to and (if least is some(low) and most is some(high) { low <= high } else { true })
 
 // One side of the requirement on `line`: `to` happens at least `minutes` after `from`. An upper
 // limit points backward, so "pack at most 45m after pick" is "pick at least -45m after pack".

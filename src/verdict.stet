@@ -1,10 +1,10 @@
 // The answer, as it's read from the nodes once they've settled.
-import ./chain { Conflict, conflict_is_real }
+import ./chain { Conflict, conflict_is_real, is_path, leaves_nothing_twice }
 import ./network {
   Network, no_workable_minute_is_removed, quiet_nodes_agree, quiet_nodes_have_finished,
   withdrawn_is_never_cited,
 }
-import ./requirement { Link, Requirement, is_given, is_workable }
+import ./requirement { Link, Point, Requirement, is_given, is_workable }
 
 pub type Verdict = workable(Windows) | conflict(List<Reason>)
 
@@ -17,7 +17,7 @@ pub data Reason { requirement: Requirement, link: Link }
 pub spec fn Verdict.is_right_for(self, requirements: [Requirement], step_count: Int) -> Bool {
   match self {
     :workable(windows) => windows.earliest.size == step_count and windows.are_exact(requirements)
-    :conflict(reasons) => is_real_conflict(reasons, requirements)
+    :conflict(reasons) => is_real_conflict(reasons, requirements) and is_one_loop(reasons)
   }
 }
 
@@ -44,6 +44,18 @@ pub spec fn is_real_conflict(reasons: [Reason], requirements: [Requirement]) -> 
   are_in_force and every schedule: [Int] {
     any reason in reasons { not reason.requirement.is_met(schedule) }
   }
+}
+
+pub spec fn links_of(reasons: [Reason]) -> [Link] { reasons.map(reason => reason.link) }
+
+// Each reason starts where the one before it ends, and the last gets back to the start too late.
+pub spec fn is_one_loop(reasons: [Reason]) -> Bool {
+  links = links_of(reasons)
+  links.size >= 2
+    and is_path(links, links[0].from, links[0].from)
+    and leaves_nothing_twice(links)
+    and links.sum(link => link.minutes) > 0
+    and every reason in reasons { reason.requirement.gives(reason.link) }
 }
 
 // The same windows, or else two conflicts, which needn't be the same one.
@@ -112,10 +124,12 @@ pub fn Verdict.of(network: Network) -> Verdict? {
 
 fn reasons_for(conflict: Conflict, requirements: [Requirement]) -> List<Reason> {
   proved require every link in conflict.chain.links { is_given(link, requirements) }
-  claim is_real_conflict(result, requirements)
+  claim is_real_conflict(result, requirements) and is_one_loop(result)
 
   var reasons = List<Reason>()
-  for link in conflict.chain.links {
+  for at, link in conflict.chain.links {
+    invariant links_of(reasons) == conflict.chain.links[..at]
+
     requirement = requirements.first_where(known => known.gives(link))
       else panic("a conflict cites only requirements in force")
     reasons.push(Reason { requirement, link })
@@ -158,4 +172,42 @@ pub proof fn right_verdicts_agree(
 ) {
   require one.is_right_for(requirements, step_count), other.is_right_for(requirements, step_count)
   claim one.agrees_with(other)
+}
+
+// Where `point` falls if the loop is cut open at one link, and all the others are met exactly.
+pub spec fn place_in(links: [Link], cut: Int, point: Point) -> Int {
+  at = links.find_where(link => link.from == point) else return 0
+  before = links[..at].sum(link => link.minutes)
+  if at <= cut { before } else { before - links.sum(link => link.minutes) }
+}
+
+pub spec fn schedule_without(links: [Link], cut: Int, step_count: Size) -> [Int] {
+  midnight = place_in(links, cut, :midnight)
+  range_list(0, step_count).map(step => place_in(links, cut, :step(step)) - midnight)
+}
+
+// A conflict lists no bystander: leave out any one requirement, and a schedule meets the rest.
+pub proof fn no_reason_is_spare(reasons: [Reason], step_count: Size, left_out: Size) {
+  require is_one_loop(reasons), left_out < reasons.size
+  require every reason in reasons { reason.requirement.is_among(step_count) }
+
+  spec schedule = schedule_without(links_of(reasons), left_out, step_count)
+  claim every at, reason in reasons { at == left_out or reason.requirement.is_met(schedule) }
+
+  prove every at, reason in reasons {
+    if at != left_out { reason.requirement.is_met(schedule) }
+  } by {
+    link_is_met_exactly(links_of(reasons), left_out, at)
+  }
+}
+
+proof fn link_is_met_exactly(links: [Link], cut: Size, at: Size) {
+  require at < links.size, cut < links.size, at != cut
+  require is_path(links, links[0].from, links[0].from), leaves_nothing_twice(links)
+  claim place_in(links, cut, links[at].to) - place_in(links, cut, links[at].from)
+    == links[at].minutes
+
+  next = if at + 1 < links.size { at + 1 } else { 0 }
+  prove links.find_where(link => link.from == links[at].from) == at
+  prove links.find_where(link => link.from == links[at].to) == next
 }
