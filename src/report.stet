@@ -1,12 +1,15 @@
 // Puts a verdict, and the events that led to it, into words.
 import unicode
+import ./explanation { Bound, explain }
 import ./node { Body }
 import ./notation { duration_text, time_text }
 import ./requirement { Point, Requirement }
 import ./simulation { Event, Outcome }
-import ./verdict { Reason, Windows }
+import ./verdict { Reason, Windows, is_one_loop }
 
 pub fn outcome_text(outcome: Outcome, steps: [Text]) -> Text {
+  proved require if outcome.verdict is :conflict(reasons) { is_one_loop(reasons) }
+
   answer = match outcome.verdict {
     :workable(windows) => windows_text(windows, steps)
     :conflict(reasons) => conflict_text(reasons, steps)
@@ -56,22 +59,26 @@ fn windows_text(windows: Windows, steps: [Text]) -> Text {
 
 // Each row carries the sum so far, so that a reader can check the chain a line at a time.
 fn conflict_text(reasons: [Reason], steps: [Text]) -> Text {
-  start = reasons[0].link.from
-  var rows = List<List<Text>>(), total = 0
+  proved require is_one_loop(reasons)
+
+  explanation = explain(reasons)
+  var rows = List<List<Text>>()
   for at, reason in reasons {
-    link = reason.link
-    total += link.minutes
-    conclusion = if at < reasons.size - 1 {
-      "so {name_of(link.to, steps)} is no earlier than {offset_text(start, total, steps)}"
-    } else {
-      "but {name_of(link.from, steps)} is due by {offset_text(start, -link.minutes, steps)}"
+    conclusion = match explanation.earliest.get(at) {
+      some(bound) => "so {bound_text(bound, "no earlier than", explanation.start, steps)}"
+      none => "but {bound_text(explanation.deadline, "due by", explanation.start, steps)}"
     }
 
-    rows.push(["line {link.line}", requirement_text(reason.requirement, steps), conclusion])
+    rows.push(["line {reason.link.line}", requirement_text(reason.requirement, steps), conclusion])
   }
 
-  heading = "No. These requirements can't all hold, and miss by {duration_text(total)}."
+  missed_by = duration_text(explanation.missed_by)
+  heading = "No. These requirements can't all hold, and miss by {missed_by}."
   "{heading}\n\n{unicode.format_table(rows, [])}"
+}
+
+fn bound_text(bound: Bound, relation: Str, start: Point, steps: [Text]) -> Text {
+  "{name_of(bound.point, steps)} is {relation} {offset_text(start, bound.minutes, steps)}"
 }
 
 fn offset_text(start: Point, minutes: Int, steps: [Text]) -> Text {
