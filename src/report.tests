@@ -1,4 +1,9 @@
+import random
 import ./parser
+import ./requirement { Minutes }
+import ./samples { gap, hours }
+import ./simulation { Conditions }
+import ./solver { has_negative_loop, longest_gaps }
 
 test "a requirement is shown as it would be written" {
   text = "due: pack " + each(
@@ -16,3 +21,173 @@ test "a requirement is shown as it would be written" {
 }
 
 expect offset_text(:step(0), -65, ["pick"]) == "1h5m before pick"
+
+// The rest of this file writes random orders as text, and checks the printed answer as a reader
+// would. It has its own notation, so that a slip in the program's can't cancel out.
+const names: List<Text> = ["pick", "pack", "chill", "truck", "deliver"]
+
+fn clock(minutes: Int) -> Text {
+  days = if minutes >= 1440 { "+{minutes / 1440}" } else { "" }
+  "{(minutes % 1440 / 60).zero_pad(2)}:{(minutes % 60).zero_pad(2)}{days}"
+}
+
+fn span(minutes: Int) -> Text {
+  whole_hours = if minutes >= 60 { "{minutes / 60}h" } else { "" }
+  if minutes > 0 and minutes % 60 == 0 { whole_hours } else { "{whole_hours}{minutes % 60}m" }
+}
+
+// A requirement, and the words in which an answer should quote it.
+data Statement { requirement: Requirement, words: Text }
+
+data Draft { lines: List<Text> = [], in_force: Map<Text, Statement> = Map() }
+
+fn Draft.state_hours(edit self, edit rng: random.Rng, prefix: Str, step: Size) {
+  (opens, closes) = (rng.below(1500), 1500 + rng.below(3000))
+  times = "{clock(opens)} to {clock(closes)}"
+  @lines.push("{prefix}step {names[step]} {times}")
+  @in_force["{names[step]} hours"] = Statement {
+    requirement: hours(@lines.size, step, opens, closes),
+    words: "{names[step]} hours: {names[step]} from {times}",
+  }
+}
+
+fn Draft.state_limit(edit self, edit rng: random.Rng, prefix: Str, name: Str) {
+  line = @lines.size + 1
+  step = rng.below(names.size)
+  other = (step + 1 + rng.below(names.size - 1)) % names.size
+  after = "after {names[other]}"
+  time = 30 * rng.below(120)
+  low: Minutes = 5 * rng.below(60)
+  high: Minutes = low + 1 + rng.below(300)
+  (requirement, limit) = match rng.below(11) {
+    0 => (hours(line, step, time, time), "at {clock(time)}")
+    1 => (hours(line, step, time, none), "from {clock(time)}")
+    2 => (hours(line, step, none, time), "by {clock(time)}")
+    3 | 4 => (gap(line, other, step, low, low), "exactly {span(low)} {after}")
+    5 | 6 => (gap(line, other, step, low, none), "at least {span(low)} {after}")
+    7 | 8 => (gap(line, other, step, none, low), "at most {span(low)} {after}")
+    else => (gap(line, other, step, low, high), "{span(low)} to {span(high)} {after}")
+  }
+
+  words = "{name}: {names[step]} {limit}"
+  @lines.push("{prefix}{words}")
+  @in_force[name] = Statement { requirement, words }
+}
+
+fn random_draft(edit rng: random.Rng) -> Draft {
+  var draft = Draft {}, tick = 0
+  for step in 0..names.size { draft.state_hours(edit rng, "", step) }
+  for number in 0..2 + rng.below(6) { draft.state_limit(edit rng, "", "limit{number}") }
+  for _ in 0..rng.below(5) {
+    tick += rng.below(12)
+    name = "limit{rng.below(8)}"
+    if rng.chance(0.2) {
+      draft.state_hours(edit rng, "tick {tick} change ", rng.below(names.size))
+    } else if not draft.in_force.has(name) {
+      draft.state_limit(edit rng, "tick {tick} add ", name)
+    } else if rng.chance(0.5) {
+      draft.state_limit(edit rng, "tick {tick} change ", name)
+    } else {
+      draft.lines.push("tick {tick} withdraw {name}")
+      _ = draft.in_force.swap_remove(name)
+    }
+  }
+
+  draft
+}
+
+fn can_all_hold(requirements: [Requirement]) -> Bool {
+  not has_negative_loop(longest_gaps(requirements, names.size))
+}
+
+// Columns are at least two spaces apart.
+fn cells(row: Str) -> List<Text> {
+  row.split_text("  ").filter_map(cell => if cell.is_blank() { none } else { Text(cell.trim()) })
+}
+
+fn expect_windows(heading: Str, rows: [List<Text>], requirements: [Requirement]) {
+  expect heading == "Yes, we can still make it." and rows.size == names.size + 1
+  most = longest_gaps(requirements, names.size)
+  for step, name in names {
+    (earliest, latest) = (-most[step][names.size], most[names.size][step])
+    expect rows[step + 1] == [name, clock(earliest), clock(latest), span(latest - earliest)]
+  }
+}
+
+fn label(point: Point) -> Text {
+  if point is :step(step) { names[step] } else { "midnight" }
+}
+
+fn moment(start: Point, minutes: Int) -> Text {
+  if start is :midnight { return clock(minutes) }
+  "{span(minutes.abs())} {if minutes < 0 { "before" } else { "after" }} {label(start)}"
+}
+
+// Follows the rows from the start, and works out each one's number from the requirement beside it.
+// Returns whether they were counted from midnight.
+fn expect_conflict(heading: Str, rows: [List<Text>], statements: [Statement]) -> Bool {
+  quoted = rows.map(row => {
+    statements.first_where(
+      stated => row[..2] == ["line {stated.requirement.line}", stated.words]
+    )?.requirement else panic("{row} isn't in force")
+  })
+
+  first = quoted[0]
+  start = if rows[0][2].starts_with("so {label(first.to)} ") { first.from } else { first.to }
+  var reached = start, earliest = 0
+  for at, rule in quoted {
+    expect reached == rule.from or reached == rule.to
+    is_forward = reached == rule.from
+    next = if is_forward { rule.to } else { rule.from }
+    limit = (if is_forward { rule.least } else { rule.most }) else panic("{rule.name} has no limit")
+    step = if is_forward { limit } else { -limit }
+    if at < quoted.size - 1 {
+      (reached, earliest) = (next, earliest + step)
+      expect rows[at][2] == "so {label(reached)} is no earlier than {moment(start, earliest)}"
+    } else {
+      due = -step
+      expect next == start and earliest > due
+      expect rows[at][2] == "but {label(reached)} is due by {moment(start, due)}"
+      expect heading == "No. These requirements can't all hold, and miss by {span(earliest - due)}."
+    }
+
+    expect can_all_hold(quoted[..at] + quoted[at + 1..])
+  }
+
+  start is :midnight
+}
+
+type Answer = windows | conflict_of_times | conflict_of_gaps
+
+fn expect_right_answer(seed: Int) -> Answer {
+  var rng = random.new(seed)
+  draft = random_draft(edit rng)
+  order = parser.parse(draft.lines.join("\n"))
+  conditions = Conditions { seed, loss_percent: rng.below(70), delay: 3, repeat_percent: 20 }
+  printed = outcome_text(simulation.run(order, conditions, (_, _) => {}), order.steps)
+  [heading, body, _settled] = printed.split_text("\n\n").list() else panic("got {printed}")
+  rows = body.lines().map(row => cells(row))
+
+  statements = draft.in_force.values()
+  requirements = statements.map(stated => stated.requirement)
+  if not can_all_hold(requirements) {
+    return if expect_conflict(heading, rows, statements) {
+      :conflict_of_times
+    } else {
+      :conflict_of_gaps
+    }
+  }
+
+  expect_windows(heading, rows, requirements)
+  :windows
+}
+
+test "every printed number follows from the order's text" (seed: u32) {
+  _ = expect_right_answer(seed)
+}
+
+test "thousands of printed answers are right, and each kind is common" {
+  set_time_limit(120s)
+  answers = List.filled_by(3000, seed => expect_right_answer(seed))
+  for kind in Answer.all { expect answers.count(answer => answer == kind) > 500 }
+}

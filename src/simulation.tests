@@ -1,6 +1,7 @@
 import ./order { Change }
 import ./requirement { Minutes, Point, Requirement }
 import ./samples { gap, hours, three_steps }
+import ./solver { has_negative_loop, longest_gaps }
 import ./verdict { Reason }
 
 // The model tries every schedule of four steps in a day of eight minutes.
@@ -193,42 +194,13 @@ fn tangled_order(edit rng: random.Rng) -> Order {
   order
 }
 
-// Floyd and Warshall's method. `most[a][b]` is how long after a that b can be, and midnight is
-// last.
-fn longest_gaps(requirements: [Requirement]) -> List<List<Int>> {
-  size = tangled_steps + 1
-  var most = List.filled_by(size, a => List.filled_by(size, b => if a == b { 0 } else { 1 << 40 }))
-  for rule in requirements {
-    a = if rule.from is :step(step) { step } else { tangled_steps }
-    b = if rule.to is :step(step) { step } else { tangled_steps }
-    if rule.most is some(limit) { most[a][b] = min(most[a][b], limit) }
-    if rule.least is some(limit) { most[b][a] = min(most[b][a], -limit) }
-  }
-
-  for via in 0..size {
-    for a in 0..size {
-      for b in 0..size { most[a][b] = min(most[a][b], most[a][via] + most[via][b]) }
-    }
-  }
-
-  most
-}
-
-fn has_negative_loop(most: [List<Int>]) -> Bool {
-  for point, row in most {
-    if row[point] < 0 { return true }
-  }
-
-  false
-}
-
 test "on tangled orders, the nodes agree with a central solver" {
   set_time_limit(120s)
   var rng = random.new(2), workable = 0
   for seed in 0..3000 {
     order = tangled_order(edit rng)
     conditions = random_conditions(edit rng, seed)
-    most = longest_gaps(final_requirements(order))
+    most = longest_gaps(final_requirements(order), tangled_steps)
     midnight = tangled_steps
     is_workable = not has_negative_loop(most)
     match run_unwatched(order, conditions).verdict {
