@@ -63,3 +63,19 @@ test "a mistake is refused, with its line" {
 }
 
 expect parse("# Nothing yet\n") fails Invalid.no_steps
+
+// A node can't start without its step's hours, and they're withdrawn by name like anything else.
+test "no choice of names lets a change take a step's hours away" {
+  step = each("pick", "hours", "hours:", "step", "tick")
+  name = each(step, "hours", "{step} hours", "{step}\thours", "{step}\u{A0}hours", "{step} hours:")
+  change = each(
+    "withdraw {name}",
+    "change {name}: {step} by 09:00",
+    "add {name}: {step} by 09:00\ntick 1 withdraw {name}",
+    "change step {name} 07:00 to 08:00",
+  )
+  order = parse("step {step} 06:00 to 10:00\ntick 1 {change}") catch _ { return }
+  var in_force = copy order.requirements
+  for made in order.changes { in_force = made.applied_to(in_force) }
+  expect in_force.any(stated => stated.least is not none and stated.most is not none)
+}

@@ -95,9 +95,12 @@ fn expect_simple_loop(reasons: [Reason]) {
 
 // Returns whether the order was workable.
 fn expect_to_match_model(order: Order, conditions: Conditions) -> Bool {
-  requirements = final_requirements(order)
+  expect_right_verdict(run_unwatched(order, conditions).verdict, final_requirements(order))
+}
+
+fn expect_right_verdict(verdict: Verdict, requirements: [Requirement]) -> Bool {
   schedules = workable_schedules(requirements)
-  match run_unwatched(order, conditions).verdict {
+  match verdict {
     :workable(windows) => {
       expect not schedules.is_empty()
       for step in 0..step_count {
@@ -135,6 +138,73 @@ test "thousands of orders agree with trying every schedule, and both verdicts ar
   }
 
   expect 1000 < workable < 2250
+}
+
+// The simulator treats all nodes and messages alike. These moves don't: one node may stay silent,
+// or a message may be held back through several rounds and then arrive again and again.
+type Move = send | time_out | deliver_oldest | deliver_newest | deliver_a_copy | lose | change
+
+fn make_move(edit network: Network, edit changes: List<Change>, move: Move, choice: Size) {
+  count = network.in_flight.size
+  match move {
+    :send => network.send(choice % step_count)
+    :time_out => network.time_out(choice % step_count)
+    :deliver_oldest => if count > 0 { network.deliver(0) }
+    :deliver_newest => if count > 0 { network.deliver(count - 1) }
+    :deliver_a_copy => if count > 0 {
+      network.repeat(choice % count)
+      network.deliver(count)
+    }
+    :lose => if count > 0 { network.lose(choice % count) }
+    :change => if changes.pop() is some(change) {
+      network.revise(change.applied_to(network.requirements))
+    }
+  }
+}
+
+// Every node repeats what it owes, and all the messages arrive.
+fn exchange_everything(edit network: Network) {
+  for step in 0..step_count {
+    network.time_out(step)
+    network.send(step)
+  }
+
+  while not network.in_flight.is_empty() { network.deliver(0) }
+}
+
+fn expect_to_recover(edit rng: random.Rng, moves: [(Move, u8)]) {
+  order = random_order(edit rng)
+  var network = Network(step_count, order.requirements), changes = order.changes.reversed()
+  for (move, choice) in moves {
+    make_move(edit network, edit changes, move, choice)
+    if Verdict.of(network) is some(early) { _ = expect_right_verdict(early, network.requirements) }
+  }
+
+  // A round, a bound and a conflict each cross the nodes once, and each hop takes an exchange.
+  for _ in 0..3 * step_count { exchange_everything(edit network) }
+  verdict = Verdict.of(network) else panic("the nodes didn't settle")
+  is_workable = expect_right_verdict(verdict, network.requirements)
+  expect network.nodes.all(node => (node.finding is :window(_)) == is_workable)
+}
+
+test "after any moves, the nodes settle soon after the network behaves" (
+  seed: u32,
+  moves: List<(Move, u8)>,
+) {
+  set_time_limit(120s)
+  var rng = random.new(seed)
+  expect_to_recover(edit rng, moves)
+}
+
+test "the nodes recover from long runs of lopsided moves" {
+  set_time_limit(120s)
+  var rng = random.new(3)
+  for _ in 0..500 {
+    // Each run has its own few moves, so it may have no timeouts, or nothing but losses.
+    favorites = List.filled_by(8, _ => Move.all[rng.below(Move.all.size)]) + [:send]
+    moves = List.filled_by(200, _ => (favorites[rng.below(favorites.size)], u8(rng.below(256))))
+    expect_to_recover(edit rng, moves)
+  }
 }
 
 fn delayed_truck(tick: Size) -> Order {
