@@ -114,7 +114,7 @@ pub proof fn conflict_is_real(conflict: Conflict, schedule: [Int]) {
   }
 }
 
-pub proof fn path_holds(links: [Link], from: Point, to: Point, schedule: [Int]) {
+proof fn path_holds(links: [Link], from: Point, to: Point, schedule: [Int]) {
   require is_path(links, from, to)
   require every link in links { link.is_met(schedule) }
   claim time_of(schedule, from) + links.sum(link => link.minutes) <= time_of(schedule, to)

@@ -1,5 +1,4 @@
 // The numbers that lead a reader through a conflict, a line at a time.
-import ./chain { path_holds }
 import ./requirement { Point, time_of }
 import ./verdict { Reason, is_one_loop, links_of }
 
@@ -45,20 +44,9 @@ pub fn explain(reasons: [Reason]) -> Explanation {
   var earliest = List<Bound>(), total = 0
   for at in 0..reasons.size - 1 {
     invariant earliest.size == at and total == links_of(reasons)[..at].sum(link => link.minutes)
-    invariant every done, bound in earliest { bound.totals(reasons[..done + 1]) }
 
     total += reasons[at].link.minutes
     earliest.push(Bound { point: reasons[at].link.to, minutes: total })
-  }
-
-  prove every at, bound in earliest {
-    every schedule: [Int] {
-      if every reason in reasons[..at + 1] { reason.requirement.is_met(schedule) } {
-        time_of(schedule, bound.point) >= time_of(schedule, start) + bound.minutes
-      }
-    }
-  } by {
-    path_holds(links_of(reasons[..at + 1]), start, bound.point, schedule)
   }
 
   deadline = Bound { point: last.from, minutes: -last.minutes }

@@ -216,8 +216,8 @@ proof fn agrees_with_first(network: Network, step: Size) {
 
   if step > 0 {
     agrees_with_first(network, step - 1)
-    neighbor_has_heard(network, step - 1, step)
-    neighbor_has_heard(network, step, step - 1)
+    neighbor_has_heard(network, step - 1, step)  // So this step is at least as far along.
+    neighbor_has_heard(network, step, step - 1)  // And it's no further.
   }
 }
 

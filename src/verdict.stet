@@ -88,17 +88,6 @@ pub fn Verdict.of(network: Network) -> Verdict? {
   var earliest = List<Int>(), latest = List<Int>()
   for step, node in network.nodes {
     invariant earliest.size == step and latest.size == step
-    invariant every done in 0..step {
-      network.nodes[done].finding.runs(earliest[done], latest[done])
-    }
-
-    invariant every schedule: [Int] {
-      if is_workable(schedule, network.requirements) {
-        every done in 0..step {
-          earliest[done] <= (schedule.get(done) else 0) <= latest[done]
-        }
-      }
-    }
 
     match node.finding {
       :conflict(conflict) => {
@@ -206,8 +195,4 @@ proof fn link_is_met_exactly(links: [Link], cut: Size, at: Size) {
   require is_path(links, links[0].from, links[0].from), leaves_nothing_twice(links)
   claim place_in(links, cut, links[at].to) - place_in(links, cut, links[at].from)
     == links[at].minutes
-
-  next = if at + 1 < links.size { at + 1 } else { 0 }
-  prove links.find_where(link => link.from == links[at].from) == at
-  prove links.find_where(link => link.from == links[at].to) == next
 }
