@@ -18,6 +18,7 @@ pub type Network {
     every link in node.links { is_given(link, @requirements) }
   }
 
+  // Each node is told all of its own requirements, and talks to every step that it has to.
   claim every node in @nodes { has_all_links(node.step, node.links, @requirements) }
   claim every node in @nodes { is_connected(node, @nodes.size) }
 
@@ -124,6 +125,9 @@ pub fn Network.time_out(edit self, step: Size) {
 // Delivers `in_flight[at]`. Like `lose`, it leaves the messages before that one in their places.
 pub fn Network.deliver(edit self, at: Size) {
   claim @requirements == old @requirements and @nodes.size == old @nodes.size
+  claim if (old @in_flight).get(at) is some(sent) and sent.body is :report(report) {
+    @nodes[sent.to].has_taken_in(report.round, report.finding)
+  }
 
   message = @in_flight.swap_remove(at)
   if @nodes[message.to].receive(message) is some(reply) { @in_flight.push(reply) }

@@ -46,6 +46,11 @@ pub spec fn Node.is_acknowledged_by(self, step: Size) -> Bool {
   any neighbor in @neighbors { neighbor.step == step and neighbor.acknowledged == @version }
 }
 
+// The node's latest report is waiting to be sent to that step.
+pub spec fn Node.owes(self, step: Size) -> Bool {
+  any neighbor in @neighbors { neighbor.step == step and neighbor.sent != @version }
+}
+
 // How a node may change over time. Within a round it only tightens, and all news has a new version.
 pub spec fn Node.follows(self, earlier: Node) -> Bool {
   is_same_round = @round == earlier.round and @links == earlier.links
@@ -106,7 +111,11 @@ pub fn Node.receive(edit self, message: Message) -> Message? {
     :acknowledgment(_) => result is none
   }
 
-  // Only an acknowledgment of the latest report counts, and only for its sender.
+  // An acknowledgment of the latest report counts for its sender, and nothing else counts.
+  claim if message.body == :acknowledgment(@version) and @talks_to(message.from) {
+    @is_acknowledged_by(message.from)
+  }
+
   claim every other: Size {
     if @is_acknowledged_by(other) {
       @version == old @version
@@ -157,6 +166,12 @@ pub fn Node.send(edit self) -> List<Message> {
       and message.body == :report(Report { round: @round, version: @version, finding: @finding })
   }
 
+  claim every other: Size {
+    if (old self).owes(other) {
+      any message in result { message.to == other }
+    }
+  }
+
   var messages = List<Message>()
   for edit neighbor in @neighbors {
     if neighbor.sent == @version { continue }
@@ -171,6 +186,9 @@ pub fn Node.send(edit self) -> List<Message> {
 // Treats every report that hasn't been acknowledged as lost, so that `send` repeats it.
 pub fn Node.time_out(edit self) {
   claim @differs_only_in_sending(old self)
+  claim every other: Size {
+    if @talks_to(other) { @is_acknowledged_by(other) or @owes(other) }
+  }
 
   for edit neighbor in @neighbors { neighbor.sent = neighbor.acknowledged }
 }
