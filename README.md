@@ -61,12 +61,25 @@ The simulator stops when all the changes have happened and every node's latest r
 
 ## What's proved
 
-These hold for any order and any changes, whichever messages are lost or reordered:
+These hold for any order and any changes, whichever messages are lost, repeated or reordered:
 
-- **No workable minute is removed.** At every moment, each node in the newest round has a window that holds its step's time in every workable schedule. So do the final windows.
+- **No workable minute is removed.** At every moment, each node in the newest round has a window that holds its step's time in every workable schedule. So do the final windows. A node that hasn't yet heard of a change still holds its old bounds.
 - **Every reported conflict is real.** The requirements that it lists are all in force, and no schedule meets them all.
 - **A withdrawn requirement never constrains the new round.** Every bound and conflict that a node holds in the newest round adds up from requirements that are in force.
+- **If we're told that we can make it, we can.** Every minute of every final window belongs to a workable schedule.
+- **The network never changes the answer.** Any two runs of an order that finish give the same windows, or else both give a conflict, though perhaps not the same one.
+- **When the nodes go quiet, they've finished.** A node takes in all that a report and its own requirements imply, and hearing it again changes nothing. Once every latest report is acknowledged, all the nodes are in the same round. Either none has anything left to tighten, or every one knows of a conflict.
+- **A conflict is one loop, with nothing to spare.** Each requirement starts where the one before it ends, and no step is visited twice. Leave out any one, and the others that are listed can all hold. The order may still have another conflict.
+- **A conflict's numbers add up.** Each "no earlier than" follows from its own line and those above it, and "due by" from the last line alone. The last two are about the same step, and "miss by" is the difference between them.
 
-**Checked on every run:** the earliest times form a workable schedule, and so do the latest. The program would panic sooner than print windows that fail this. Given that check, it's proved that each minute in between belongs to a workable schedule too.
+The proofs start from the order as it was read, and stop at the answer's numbers, before they're put into words. They say nothing of a run that panics or never ends. Of the reading, it's proved only that an order has steps, and names no step that it doesn't have.
 
-**Only tested:** that the nodes do settle, in the same round and without a panic; that a conflict is listed in order and has no requirement to spare; and reading the order and wording the answer. The tests compare thousands of random runs with trying every schedule, and with a central solver. An order of 1,000 steps in a line takes under a second on the default network.
+**Checked on every run:** every step has hours, a gap joins two different steps, and no range ends before it starts. The parser refuses an order that breaks these, and the program would panic if one got past it.
+
+**Only tested:**
+
+- That the nodes do settle, without a panic. The tests run them over the simulated network, and over hostile ones that starve a node or hold messages back through several rounds. They compare thousands of verdicts with trying every schedule, and with a central solver.
+- Reading the order, wording the answer, the trace and the exit codes. For thousands of random orders, a test works out each printed time, slack and "miss by" again from what the order said.
+- That the simulator loses and repeats messages when it's asked to.
+
+An order of 1,000 steps in a line takes under a second on the default network.
