@@ -133,6 +133,16 @@ test "bad input exits with 2" with scenarios {
   })
 }
 
+test "a late departure isn't lost in a comment that ends with a bare CR" with scenarios {
+  with_tool(() => {
+    expect run_groceries("# The truck is late\rtick 5 change departure: truck at 12:00\r")
+      == CommandResult {
+        exit_code: 2,
+        stderr: "makeit: line 17: the comment runs past a line break that isn't LF or CR LF\n",
+      }
+  })
+}
+
 test "a damaged order is refused or answered, with no panic or hang" (
   position: u16,
   new_byte: u8?,
