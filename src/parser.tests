@@ -22,6 +22,40 @@ test "comments, blank lines, CR LF and a byte-order mark are skipped" {
   expect order.requirements == [Requirement { ..hours(3, 0, 1320, 1560), name: "kühlen hours" }]
 }
 
+// Everything that Unicode counts as the end of a line.
+table Ending          | text: Str {
+  line_feed           | "\n"
+  return_and_feed     | "\r\n"
+  carriage_return     | "\r"
+  vertical_tab        | "\u{B}"
+  form_feed           | "\u{C}"
+  next_line           | "\u{85}"
+  line_separator      | "\u{2028}"
+  paragraph_separator | "\u{2029}"
+}
+
+data Line { has_requirement: Bool, comment_size: u8?, ending: Ending }
+
+test "however its lines end, an order is read whole or else refused" (lines: List<Line>) {
+  var text = Text(two_steps), written = List<Text>()
+  for at, line in lines {
+    if line.has_requirement {
+      written.push("r{at}")
+      text.add("r{at}: pack by 23:00")
+    }
+
+    if line.comment_size is some(size) { text.add("#" + "x".repeat(size)) }
+    text.add(line.ending.text)
+  }
+
+  order = parse(text) catch _ {
+    expect lines.any(line => line.ending is not (:line_feed | :return_and_feed))
+    return
+  }
+
+  expect order.requirements[2..].map(stated => stated.name) == written
+}
+
 test "a name can be added, changed, withdrawn and added again" {
   changes = """
     tick 0 add due: pack by 23:00
