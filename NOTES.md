@@ -21,5 +21,6 @@
 - Only the state after the last change is answered. A conflict that a change mended shows only in the trace.
 - If there are several conflicts, one is reported, and the network's seed may decide which.
 - A range that ends before it starts, or a gap from a step to itself, is a mistake in the order, and not a conflict.
+- A line ends with LF or CR LF. A comment with text after any other line break, such as a bare CR, is a mistake in the order.
 - A time or a duration can be up to a billion minutes, and a tick up to 2^56. Loss stops at 99%, since nothing would settle at 100%, and the average delay at 100 ticks.
 - A delivered message may leave a copy on the network, which can be lost, late or repeated in its turn. Repeats stop at 99%, since no message would ever leave at 100%.

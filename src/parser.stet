@@ -20,6 +20,7 @@ pub type Problem =
   | backward_gap
   | gap_to_itself
   | out_of_order
+  | line_in_comment
 
 pub fn Invalid.message(self) -> Text {
   match self {
@@ -45,6 +46,7 @@ fn Problem.message(self) -> Text {
     :backward_gap => "the second duration is shorter than the first"
     :gap_to_itself => "a gap needs two different steps"
     :out_of_order => "changes have to come last, in the order of their ticks"
+    :line_in_comment => "the comment runs past a line break that isn't LF or CR LF"
   }
 }
 
@@ -69,7 +71,9 @@ pub fn parse(text: Str) -> Order {
 
 fn Parser.read_line(edit self, line: Str) {
   @line += 1
-  (content, _comment) = line.cut('#')
+  (content, comment) = line.cut('#')
+  if comment is some(text) and hides_a_line(text) { fail Problem.line_in_comment }
+
   words = content.words().list()
   match words {
     [] => {}
@@ -82,6 +86,17 @@ fn Parser.read_line(edit self, line: Str) {
       @order.requirements.push(requirement)
     }
   }
+}
+
+// An editor may start a new line at any of these, so what follows can't be skipped as a comment.
+fn hides_a_line(comment: Str) -> Bool {
+  var is_past_break = false
+  for c in comment.chars {
+    if c is '\r' | '\u{B}' | '\u{C}' | '\u{85}' | '\u{2028}' | '\u{2029}' { is_past_break = true }
+    if is_past_break and not c.is_space() { return true }
+  }
+
+  false
 }
 
 fn Parser.read_change(edit self, words: [Str]) {

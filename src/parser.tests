@@ -56,6 +56,10 @@ test "however its lines end, an order is read whole or else refused" (lines: Lis
   expect order.requirements[2..].map(stated => stated.name) == written
 }
 
+test "a comment may end with any line break, if only spaces follow it" {
+  expect parse("{two_steps}# nights{each(Ending.all).text} ") == parse(two_steps)
+}
+
 test "a name can be added, changed, withdrawn and added again" {
   changes = """
     tick 0 add due: pack by 23:00
