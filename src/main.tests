@@ -105,6 +105,13 @@ test "a trace shows an old round's conflict arriving late, and being ignored" wi
   })
 }
 
+test "a change that repeats the same numbers still starts a fresh round" with scenarios {
+  with_tool(() => {
+    expect run_groceries("tick 500 change departure: truck at 11:00").stdout
+      .contains("\nSettled in round 2 ")
+  })
+}
+
 test "a message arrives twice only if --repeat asks for it" with scenarios {
   with_tool(() => {
     // Nothing is lost or late, so no node sends anything twice.
@@ -121,6 +128,8 @@ test "bad input exits with 2" with scenarios {
       == CommandResult { exit_code: 2, stderr: "makeit: \"x\": no such file or folder\n" }
     expect run_command("", input: "")
       == CommandResult { exit_code: 2, stderr: "makeit: the order has no steps\n" }
+    expect run_command("", input: concat([groceries, [0xFF], ": pack by 10:00"]))
+      == CommandResult { exit_code: 2, stderr: "makeit: the order isn't UTF-8\n" }
     expect run_groceries("due: van by 10:00") == CommandResult {
       exit_code: 2,
       stderr: "makeit: line 17: no step called 'van' is listed above\n",

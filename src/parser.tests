@@ -8,6 +8,8 @@ test "each way of writing a requirement" {
     ("pack by 01:00", hours(3, 1, none, 60)),
     ("pack from 01:00", hours(3, 1, 60, none)),
     ("pick from 01:00 to 01:05", hours(3, 0, 60, 65)),
+    ("pick from 01:00 to 01:00", hours(3, 0, 60, 60)),
+    ("pack 1h to 60m after pick", gap(3, 0, 1, 60, 60)),
     ("pack exactly 1h after pick", gap(3, 0, 1, 60, 60)),
     ("pack at most 1h after pick", gap(3, 0, 1, none, 60)),
     ("pack at least 1h after pick", gap(3, 0, 1, 60, none)),

@@ -34,5 +34,11 @@ expect_text out 'miss by 1m'
 expect_exit 2 "$PROGRAM" missing
 expect_text err 'no such file or folder'
 
+# An answer that nobody got mustn't pass for a yes or a no.
+without_stdout() { "$@" >&-; }
+expect_exit 3 without_stdout "$PROGRAM" order
+expect_text err 'the output is incomplete'
+expect_exit 3 without_stdout "$PROGRAM" order --trace
+
 expect_exit 0 "$PROGRAM" --help
 expect_text out usage
