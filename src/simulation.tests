@@ -224,6 +224,67 @@ test "messages are lost as often as was asked, and a seed repeats its run" {
     == 0
 }
 
+// Two settled nodes, with copies of one acknowledgment on their way. Nothing answers those.
+fn with_stray_messages(count: Size, conditions: Conditions) -> Simulation {
+  var network = Network(2, [hours(1, 0, 0, 9), hours(2, 1, 0, 9)])
+  for step in 0..2 { network.send(step) }
+  while network.in_flight.size > 1 { network.deliver(0) }
+  for _ in 0..count { network.repeat(0) }
+  network.deliver(0)
+  expect network.is_quiet() and network.in_flight.size == count
+
+  Simulation { conditions, network, rng: random.new(conditions.seed) }
+}
+
+test "messages take as long as was asked, on average" {
+  delay: Delay = each(1, 3, 100)
+  var simulation = with_stray_messages(10_000, Conditions { seed: 1, loss_percent: 0, delay })
+  var total_ticks = 0
+  simulation.run_until(1_000_000, (tick, _) => { total_ticks += tick })
+  expect 9_700 * delay < total_ticks < 10_300 * delay
+}
+
+test "messages are repeated as often as was asked" {
+  repeat_percent: Repeats = each(0, 10, 50, 90)
+  conditions = Conditions { seed: 1, loss_percent: 0, delay: 3, repeat_percent }
+  var simulation = with_stray_messages(10_000, conditions)
+  simulation.run_until(1_000_000, (_, _) => {})
+  delivered = simulation.traffic.delivered
+  expect (100 * (delivered - 10_000) / delivered - repeat_percent).abs() <= 1
+}
+
+test "a report can overtake an earlier one, unless every message takes one tick" {
+  delay: Delay = each(1, 3)
+  var overtaken = 0
+  for seed in 0..20 {
+    var newest = Map<(Size, Size), Int>()
+    _ = run(delayed_truck(5), Conditions { seed, loss_percent: 0, delay }, (_, event) => {
+      if event is :message(message, _) and message.body is :report(report) {
+        edit version = newest.get_or_insert((message.from, message.to), 0)
+        if report.version < version { overtaken += 1 } else { version = report.version }
+      }
+    })
+  }
+
+  expect (overtaken > 0) == (delay > 1)
+}
+
+test "skipping idle ticks ends the same as going through each one" (seed: u32, last_tick: u8) {
+  var rng = random.new(seed)
+  network = Network(step_count, random_order(edit rng).requirements)
+  conditions = random_conditions(edit rng, seed)
+  var skipping = Simulation { conditions, network, rng: random.new(seed) }
+  var stepping = Simulation { conditions, network, rng: random.new(seed) }
+
+  skipping.run_until(last_tick, (_, _) => {})
+  for _ in 0..last_tick {
+    stepping.advance((_, _) => {})
+  }
+
+  expect skipping.tick == stepping.tick and skipping.traffic == stepping.traffic
+  expect skipping.network == stepping.network
+}
+
 test "a change in the far future doesn't have to be waited for" {
   outcome =
     run_unwatched(delayed_truck(1 << 55), Conditions { seed: 1, loss_percent: 20, delay: 3 })
