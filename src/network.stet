@@ -146,8 +146,20 @@ pub fn Network.repeat(edit self, at: Size) {
   @in_flight.push(@in_flight[at])
 }
 
-// Whether every node's latest report has been acknowledged by all its neighbors.
-pub fn Network.is_quiet(self) -> Bool { @nodes.all(node => node.is_quiet()) }
+// Every node's latest report has been acknowledged by all its neighbors.
+pub spec fn Network.is_all_acknowledged(self) -> Bool {
+  every node in @nodes {
+    every other: Size {
+      if node.talks_to(other) { node.is_acknowledged_by(other) }
+    }
+  }
+}
+
+pub fn Network.is_quiet(self) -> Bool {
+  claim if result { @is_all_acknowledged() }
+
+  @nodes.all(node => node.is_quiet())
+}
 
 // A step talks to those that it shares a gap with, and to those listed just before and after it.
 // So a new round or a conflict reaches every step, even if the gaps don't join them all.
@@ -199,7 +211,7 @@ pub proof fn no_workable_minute_is_removed(network: Network, node: Node, schedul
 
 // Quiet nodes are all in one round, and if any has a conflict, every one has heard of a conflict.
 pub proof fn quiet_nodes_agree(network: Network) {
-  require network.is_quiet()
+  require network.is_all_acknowledged()
   claim every node in network.nodes {
     every other in network.nodes { agree(node, other) }
   }
@@ -215,7 +227,7 @@ pub spec fn agree(node: Node, other: Node) -> Bool {
 }
 
 proof fn agrees_with_first(network: Network, step: Size) {
-  require network.is_quiet(), step < network.nodes.size
+  require network.is_all_acknowledged(), step < network.nodes.size
   claim agree(network.nodes[0], network.nodes[step])
 
   if step > 0 {
@@ -226,7 +238,7 @@ proof fn agrees_with_first(network: Network, step: Size) {
 }
 
 proof fn neighbor_has_heard(network: Network, step: Size, other: Size) {
-  require network.is_quiet(), step < network.nodes.size, other < network.nodes.size
+  require network.is_all_acknowledged(), step < network.nodes.size, other < network.nodes.size
   require must_talk(step, other, network.nodes[step].links)
   claim network.nodes[other].has_taken_in(network.nodes[step].round, network.nodes[step].finding)
 }
@@ -241,7 +253,7 @@ pub spec fn Network.has_windows(self, earliest: [Int], latest: [Int]) -> Bool {
 // Quiet nodes have nothing left to tighten: their earliest times form a workable schedule, and so
 // do their latest.
 pub proof fn quiet_nodes_have_finished(network: Network, earliest: [Int], latest: [Int]) {
-  require network.is_quiet(), network.has_windows(earliest, latest)
+  require network.is_all_acknowledged(), network.has_windows(earliest, latest)
   claim is_workable(earliest, network.requirements) and is_workable(latest, network.requirements)
 
   prove every requirement in network.requirements {
@@ -253,7 +265,7 @@ pub proof fn quiet_nodes_have_finished(network: Network, earliest: [Int], latest
 }
 
 proof fn link_is_met(network: Network, earliest: [Int], latest: [Int], link: Link) {
-  require network.is_quiet(), network.has_windows(earliest, latest)
+  require network.is_all_acknowledged(), network.has_windows(earliest, latest)
   require is_given(link, network.requirements)
   claim link.is_met(earliest) and link.is_met(latest)
 
