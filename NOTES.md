@@ -4,6 +4,10 @@
 - **Can a step's hours have a break in them?** Here they're one unbroken stretch, which may cross midnight. With breaks, an earliest and a latest time would no longer describe a workable range.
 - **Does a step take time?** Here it happens in one minute, such as a handoff, and the work is part of the gap to the next step. If work has to end within the hours too, write its start and its end as two steps.
 - **Can anything but a departure change?** Here any requirement can be changed, added or withdrawn, except that a step always has hours.
+- **Should `at most 2h after pick` also mean "not before pick"?** Here it sets no lower limit, so we can be told that we can make it by delivering before picking. `0m to 2h` rules that out, and `at most` could mean the same.
+- **Do a step's hours come round again each day?** Here they don't, so a truck at `09:00+1` conflicts with hours of `06:00 to 18:00`. Daily hours would be hours with breaks.
+- **Should the worst conflict be the one that's reported?** Here it's any one, and the network's seed may decide which. So "miss by" is about the listed requirements alone: with the groceries' truck at 14:10, it's 5m or 2h40m. To find the worst, the nodes would have to go on after the first.
+- **How large can an order be?** Here there's no limit, but memory grows with the square of the longest chain (README.md has figures). For many thousands of steps, a report would have to leave out its reasons, and the nodes would trace them only after a conflict.
 
 ## Rules that must always hold
 1. Tightening never removes a minute that belongs to a workable schedule.
@@ -14,12 +18,10 @@
 
 ## Other rules
 - Both ends of every range are included.
-- `at most 2h after pick` sets no lower limit, so it also allows a time before picking. `0m to 2h` doesn't.
 - The order in which steps are listed requires nothing of their times. But a step talks to those listed next to it, as well as those it shares a gap with, so that a round or a conflict reaches everyone.
 - Both steps of a gap are told of a change to it in the same tick.
 - Any change starts a fresh round, even one that repeats the same numbers. Each node counts rounds for itself, so changes at different steps may share a round.
 - Only the state after the last change is answered. A conflict that a change mended shows only in the trace.
-- If there are several conflicts, one is reported, and the network's seed may decide which.
 - A range that ends before it starts, or a gap from a step to itself, is a mistake in the order, and not a conflict.
 - A line ends with LF or CR LF. A comment with text after any other line break, such as a bare CR, is a mistake in the order.
 - A time or a duration can be up to a billion minutes, and a tick up to 2^56. Loss stops at 99%, since nothing would settle at 100%, and the average delay at 100 ticks.

@@ -34,7 +34,7 @@ Any minute of a window can be made to work, though choosing one may narrow the o
     $ tmp/main examples/later-truck.order --trace --seed 3 --delay 2 | grep outdated
     tick 5    outdated   pack -> truck: #2, round 1, conflict of lines [1, 3, 4]
 
-The exit code is 0 for windows, 1 for a conflict, 2 for a bad order or option, and 3 if output was lost.
+The exit code is 0 for windows, 1 for a conflict, 2 for a bad order or option, and 3 if the answer couldn't be written. If its reader goes away, as with `| head`, it's 141.
 
 ## Writing an order
 
@@ -61,15 +61,15 @@ The simulator stops when all the changes have happened and every node's latest r
 
 ## What's proved
 
-These hold for any order and any changes, whichever messages are lost, repeated or reordered:
+These hold for any order and any changes, whichever messages are lost, repeated or reordered. They rely on both steps of a gap being told of a change to it at once, as the simulator does.
 
-- **No workable minute is removed.** At every moment, each node in the newest round has a window that holds its step's time in every workable schedule. So do the final windows. A node that hasn't yet heard of a change still holds its old bounds.
+- **No workable minute is removed.** At every moment, each node in the newest round has a window that holds its step's time in every workable schedule. So do the final windows. A node that hasn't yet heard of the newest round can still hold and take in old bounds, even after a change of its own.
 - **Every reported conflict is real.** The requirements that it lists are all in force, and no schedule meets them all.
 - **A withdrawn requirement never constrains the new round.** Every bound and conflict that a node holds in the newest round adds up from requirements that are in force.
 - **If we're told that we can make it, we can.** Every minute of every final window belongs to a workable schedule.
 - **The network never changes the answer.** Any two runs of an order that finish give the same windows, or else both give a conflict, though perhaps not the same one.
-- **When the nodes go quiet, they've finished.** A node takes in all that a report and its own requirements imply, and hearing it again changes nothing. Once every latest report is acknowledged, all the nodes are in the same round. Either none has anything left to tighten, or every one knows of a conflict.
-- **A conflict is one loop, with nothing to spare.** Each requirement starts where the one before it ends, and no step is visited twice. Leave out any one, and the others that are listed can all hold. The order may still have another conflict.
+- **When the nodes go quiet, they've finished.** Unless a report is from an earlier round, a node takes in all that it and the node's own requirements imply, and hearing it again changes nothing. Once every latest report is acknowledged, all the nodes are in the same round. Either none has anything left to tighten, or every one knows of a conflict.
+- **A conflict is one loop, with nothing to spare.** Each requirement starts where the one before it ends, and no step is visited twice. Leave out any one, and the others that are listed can all hold. The order may still have another conflict, which may miss by more.
 - **A conflict's numbers add up.** Each "no earlier than" follows from its own line and those above it, and "due by" from the last line alone. The last two are about the same step, and "miss by" is the difference between them.
 
 The proofs start from the order as it was read, and stop at the answer's numbers, before they're put into words. They say nothing of a run that panics or never ends. Of the reading, it's proved only that an order has steps, and names no step that it doesn't have.
@@ -80,6 +80,6 @@ The proofs start from the order as it was read, and stop at the answer's numbers
 
 - That the nodes do settle, without a panic. The tests run them over the simulated network, and over hostile ones that starve a node or hold messages back through several rounds. They compare thousands of verdicts with trying every schedule, and with a central solver.
 - Reading the order, wording the answer, the trace and the exit codes. For thousands of random orders, a test works out each printed time, slack and "miss by" again from what the order said.
-- That the simulator loses and repeats messages when it's asked to.
+- That the simulator loses, delays, reorders and repeats messages as it's asked to, and makes each change at its tick.
 
-An order of 1,000 steps in a line takes under a second on the default network.
+An order of 1,000 steps in a line takes under a second on the default network. Every bound carries its whole chain, so 4,000 take about 16 s and 800 MB. Other networks can be much slower: the 1,000 take about 12 s with `--loss 0 --delay 1`, and minutes with `--loss 0 --repeat 99`.
