@@ -23,6 +23,12 @@ fn expect_answer(more_lines: Str, exit_code: u8, answer: Str) {
   })
 }
 
+fn expect_output(order: Str, options: Str, exit_code: u8, output: Str) {
+  with_tool(() => {
+    expect run_command(options, input: order) == CommandResult { exit_code, stdout: "{output}\n" }
+  })
+}
+
 test "a workable order prints its windows" with scenarios {
   expect_answer("", 0, """
     Yes, we can still make it.
@@ -81,6 +87,27 @@ test "gaps that contradict each other are explained without clock times" with sc
         """,
     }
   })
+}
+
+test "goods can't be chilled before they're packed to catch an early truck" with scenarios {
+  order = """
+    step pack 11:30 to 12:00
+    step chill 06:00 to 14:00
+    step truck 09:00 to 18:00
+    packing: chill at most 20m after pack
+    cooling: truck 30m to 3h after chill
+    departure: truck at 11:00
+    """
+  expect_output(order, "", 1, """
+    No. These requirements can't all hold, and miss by 1h.
+
+    line 1  pack hours: pack from 11:30 to 12:00  so pack is no earlier than 11:30
+    line 4  packing: chill 0m to 20m after pack   so chill is no earlier than 11:30
+    line 5  cooling: truck 30m to 3h after chill  so truck is no earlier than 12:00
+    line 6  departure: truck at 11:00             but truck is due by 11:00
+
+    Settled in round 1 at tick 27. Messages: 20 delivered, 5 lost.
+    """)
 }
 
 test "a trace shows an old round's conflict arriving late, and being ignored" with scenarios {
