@@ -1,7 +1,7 @@
 // Reads an order from its text, which README.md describes.
 import ./notation
 import ./order { Change, Order }
-import ./requirement { Minutes, Point, Requirement }
+import ./requirement { Minutes, Point, Requirement, time_of }
 
 pub type Invalid = no_steps | line(number: Size, problem: Problem)
 
@@ -140,6 +140,17 @@ fn Parser.read_statement(self, words: [Str]) -> Requirement {
 }
 
 fn Parser.read_requirement(self, name: Str, step: Str, words: [Str]) -> Requirement {
+  // A step that's "after" another never comes before it, unless the gap is worded with "by".
+  claim if succeeds and words is [first_word, .., "after", other] and first_word != "by" {
+    @order.steps.find(other) is some(earlier)
+      and @order.steps.find(step) is some(later)
+      and every schedule: [Int] {
+        if result.is_met(schedule) {
+          time_of(schedule, :step(earlier)) <= time_of(schedule, :step(later))
+        }
+      }
+  }
+
   to = @find_step(step)
   if words is [.., "after", other] {
     from = @find_step(other)

@@ -20,6 +20,15 @@ test "a requirement is shown as it would be written" {
   expect requirement_text(order.requirements[2], order.steps) == text
 }
 
+test "a gap's words, written back into an order, mean the same limits" (a: Minutes, b: Minutes) {
+  steps = "step pick 06:00 to 10:00\nstep pack 06:00 to 10:00\n"
+  (low, high) = ("{min(a.abs(), b.abs())}m", "{max(a.abs(), b.abs())}m")
+  for limit in ["{low} to {high}", "exactly {low}", "at least {low}", "at most {low}"] {
+    order = parser.parse("{steps}due: pack {limit} after pick")
+    expect parser.parse(steps + requirement_text(order.requirements[2], order.steps)) == order
+  }
+}
+
 expect offset_text(:step(0), -65, ["pick"]) == "1h5m before pick"
 
 // The rest of this file writes random orders as text, and checks the printed answer as a reader
@@ -65,13 +74,14 @@ fn Draft.state_limit(edit self, edit rng: random.Rng, prefix: Str, name: Str) {
     2 => (hours(line, step, none, time), "by {clock(time)}")
     3 | 4 => (gap(line, other, step, low, low), "exactly {span(low)} {after}")
     5 | 6 => (gap(line, other, step, low, none), "at least {span(low)} {after}")
-    7 | 8 => (gap(line, other, step, none, low), "at most {span(low)} {after}")
+    7 | 8 => (gap(line, other, step, 0, low), "at most {span(low)} {after}")
     else => (gap(line, other, step, low, high), "{span(low)} to {span(high)} {after}")
   }
 
-  words = "{name}: {names[step]} {limit}"
-  @lines.push("{prefix}{words}")
-  @in_force[name] = Statement { requirement, words }
+  from_zero = if low == 0 { "exactly 0m" } else { "0m to {span(low)}" }
+  quoted = if limit.starts_with("at most") { "{from_zero} {after}" } else { limit }
+  @lines.push("{prefix}{name}: {names[step]} {limit}")
+  @in_force[name] = Statement { requirement, words: "{name}: {names[step]} {quoted}" }
 }
 
 fn random_draft(edit rng: random.Rng) -> Draft {
