@@ -4,7 +4,6 @@
 - **Can a step's hours have a break in them?** Here they're one unbroken stretch, which may cross midnight. With breaks, an earliest and a latest time would no longer describe a workable range.
 - **Does a step take time?** Here it happens in one minute, such as a handoff, and the work is part of the gap to the next step. If work has to end within the hours too, write its start and its end as two steps.
 - **Can anything but a departure change?** Here any requirement can be changed, added or withdrawn, except that a step always has hours.
-- **Should `at most 2h after pick` also mean "not before pick"?** Here it sets no lower limit, so we can be told that we can make it by delivering before picking. `0m to 2h` rules that out, and `at most` could mean the same.
 - **Do a step's hours come round again each day?** Here they don't, so a truck at `09:00+1` conflicts with hours of `06:00 to 18:00`. Daily hours would be hours with breaks.
 - **Should the worst conflict be the one that's reported?** Here it's any one, and the network's seed may decide which. So "miss by" is about the listed requirements alone: with the groceries' truck at 14:10, it's 5m or 2h40m. To find the worst, the nodes would have to go on after the first.
 - **How large can an order be?** Here there's no limit, but memory grows with the square of the longest chain (README.md has figures). For many thousands of steps, a report would have to leave out its reasons, and the nodes would trace them only after a conflict.
@@ -15,6 +14,8 @@
 3. Bounds derived from a withdrawn requirement never constrain the new round.
 4. If we're told that we can make it, we can: every minute of every final window belongs to a workable schedule.
 5. Lost, repeated and reordered messages may delay the answer, but never change the windows, or whether there's a conflict.
+6. We're never told that we can make it, or offered a minute, on a schedule that puts B before A while `B at most D after A` is in force.
+7. A conflict shows each gap in words that, written back into an order, mean the same limits.
 
 ## Other rules
 - Both ends of every range are included.

@@ -42,7 +42,8 @@ The exit code is 0 for windows, 1 for a conflict, 2 for a bad order or option, a
 |-|-|
 | `step pack 07:00 to 12:00` | A step and its hours. It has to come before any line that names it. |
 | `promise: deliver by 13:00` | A named limit on one step. The others are `at 13:00`, `from 13:00` and `from 13:00 to 14:00`. |
-| `picking: pack 20m to 1h30m after pick` | A named gap between any two steps. The others are `at least 20m`, `at most 2h` and `exactly 1h`. |
+| `picking: pack 20m to 1h30m after pick` | A named gap between any two steps. It can also be `at least 20m` or `exactly 1h`. |
+| `packing: chill at most 20m after pack` | The same as `0m to 20m`, which is how a conflict or the trace shows it. Chilling may be in the same minute as packing, but never before it. |
 | `tick 5 change promise: deliver by 14:00` | Replaces a requirement during the run. `change step pack 08:00 to 12:00` replaces a step's hours. |
 | `tick 8 add recall: pick from 09:00` | Adds one. |
 | `tick 9 withdraw promise` | Withdraws one. |

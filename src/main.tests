@@ -80,7 +80,7 @@ test "gaps that contradict each other are explained without clock times" with sc
         No. These requirements can't all hold, and miss by 1m.
 
         line 3  slow: pack at least 31m after pick  so pack is no earlier than 31m after pick
-        line 4  fresh: pack at most 30m after pick  but pack is due by 30m after pick
+        line 4  fresh: pack 0m to 30m after pick    but pack is due by 30m after pick
 
         Settled in round 1 at tick 4. Messages: 12 delivered, 0 lost.
 
@@ -108,6 +108,68 @@ test "goods can't be chilled before they're packed to catch an early truck" with
 
     Settled in round 1 at tick 27. Messages: 20 delivered, 5 lost.
     """)
+}
+
+test "'at most' offers no minute before the other step" with scenarios {
+  order = """
+    step pack 08:00 to 09:00
+    step chill 06:00 to 14:00
+    packing: chill at most 20m after pack
+    """
+  expect_output(order, "", 0, """
+    Yes, we can still make it.
+
+    step   earliest  latest  slack
+    pack   08:00     09:00   1h
+    chill  08:00     09:20   1h20m
+
+    Settled in round 1 at tick 44. Messages: 8 delivered, 3 lost.
+    """)
+}
+
+test "'at most' allows the same minute" with scenarios {
+  order = """
+    step pack 08:00 to 09:00
+    step chill 06:00 to 08:00
+    packing: chill at most 0m after pack
+    """
+  expect_output(order, "", 0, """
+    Yes, we can still make it.
+
+    step   earliest  latest  slack
+    pack   08:00     08:00   0m
+    chill  08:00     08:00   0m
+
+    Settled in round 1 at tick 27. Messages: 8 delivered, 3 lost.
+    """)
+}
+
+test "an 'at most' that's added later keeps its steps in order too" with scenarios {
+  order = """
+    step pick 14:00 to 16:00
+    step deliver 08:00 to 20:00
+    promise: deliver by 13:00
+    tick 6 add freshness: deliver at most 5h after pick
+    """
+  expect_output(order, "", 1, """
+    No. These requirements can't all hold, and miss by 1h.
+
+    line 1  pick hours: pick from 14:00 to 16:00    so pick is no earlier than 14:00
+    line 4  freshness: deliver 0m to 5h after pick  so deliver is no earlier than 14:00
+    line 3  promise: deliver by 13:00               but deliver is due by 13:00
+
+    Settled in round 2 at tick 23. Messages: 8 delivered, 3 lost.
+    """)
+}
+
+test "'at most D' prints just what '0m to D' does, with the trace" with scenarios {
+  statement = each("wait:", "tick 5 add wait:", "tick 5 change cooling:")
+  limit = each("0m", "20m", "3h")
+  with_tool(() => {
+    ran = run_groceries("{statement} truck at most {limit} after chill", "--trace")
+    expect ran == run_groceries("{statement} truck 0m to {limit} after chill", "--trace")
+    expect ran.stderr == ""
+  })
 }
 
 test "a trace shows an old round's conflict arriving late, and being ignored" with scenarios {

@@ -11,7 +11,7 @@ test "each way of writing a requirement" {
     ("pick from 01:00 to 01:00", hours(3, 0, 60, 60)),
     ("pack 1h to 60m after pick", gap(3, 0, 1, 60, 60)),
     ("pack exactly 1h after pick", gap(3, 0, 1, 60, 60)),
-    ("pack at most 1h after pick", gap(3, 0, 1, none, 60)),
+    ("pack at most 1h after pick", gap(3, 0, 1, 0, 60)),
     ("pack at least 1h after pick", gap(3, 0, 1, 60, none)),
     ("pick 0m to 1h5m after pack", gap(3, 1, 0, 0, 65)),
   )

@@ -12,7 +12,6 @@ test "a requirement is shown as it would be written" {
     "from 01:00",
     "from 01:00 to 01:05",
     "exactly 1h after pick",
-    "at most 1h after pick",
     "at least 1h after pick",
     "0m to 1h5m after pick",
   )
