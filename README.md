@@ -44,6 +44,7 @@ The exit code is 0 for windows, 1 for a conflict, 2 for a bad order or option, a
 | `promise: deliver by 13:00` | A named limit on one step. The others are `at 13:00`, `from 13:00` and `from 13:00 to 14:00`. |
 | `picking: pack 20m to 1h30m after pick` | A named gap between any two steps. It can also be `at least 20m` or `exactly 1h`. |
 | `packing: chill at most 20m after pack` | The same as `0m to 20m`, which is how a conflict or the trace shows it. Chilling may be in the same minute as packing, but never before it. |
+| `billing: invoice by 2h after truck` | A gap with no lower limit. Unlike `at most 2h`, it also lets the invoice come any time before the truck. |
 | `tick 5 change promise: deliver by 14:00` | Replaces a requirement during the run. `change step pack 08:00 to 12:00` replaces a step's hours. |
 | `tick 8 add recall: pick from 09:00` | Adds one. |
 | `tick 9 withdraw promise` | Withdraws one. |

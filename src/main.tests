@@ -172,6 +172,92 @@ test "'at most D' prints just what '0m to D' does, with the trace" with scenario
   })
 }
 
+test "'by' lets a step come first" with scenarios {
+  order = """
+    step truck 11:00 to 12:00
+    step invoice 06:00 to 18:00
+    billing: invoice by 2h after truck
+    """
+  expect_output(order, "", 0, """
+    Yes, we can still make it.
+
+    step     earliest  latest  slack
+    truck    11:00     12:00   1h
+    invoice  06:00     14:00   8h
+
+    Settled in round 1 at tick 44. Messages: 8 delivered, 3 lost.
+    """)
+}
+
+test "a conflict words a gap with no lower limit as 'by'" with scenarios {
+  order = """
+    step truck 11:00 to 12:00
+    step invoice 14:01 to 18:00
+    billing: invoice by 2h after truck
+    """
+  expect_output(order, "", 1, """
+    No. These requirements can't all hold, and miss by 1m.
+
+    line 2  invoice hours: invoice from 14:01 to 18:00  so invoice is no earlier than 14:01
+    line 3  billing: invoice by 2h after truck          so truck is no earlier than 12:01
+    line 1  truck hours: truck from 11:00 to 12:00      but truck is due by 12:00
+
+    Settled in round 1 at tick 27. Messages: 8 delivered, 3 lost.
+    """)
+}
+
+test "two 'by' gaps keep steps close, in either order" with scenarios {
+  order = """
+    step dry 08:00 to 08:30
+    step frozen 06:00 to 12:00
+    wait: frozen by 15m after dry
+    thaw: dry by 10m after frozen
+    """
+  expect_output(order, "", 0, """
+    Yes, we can still make it.
+
+    step    earliest  latest  slack
+    dry     08:00     08:30   30m
+    frozen  07:50     08:45   55m
+
+    Settled in round 1 at tick 44. Messages: 8 delivered, 3 lost.
+    """)
+}
+
+test "changing 'at most' to 'by' withdraws the lower limit" with scenarios {
+  order = """
+    step truck 11:00 to 12:00
+    step invoice 06:00 to 10:00
+    billing: invoice at most 2h after truck
+    tick 4 change billing: invoice by 2h after truck
+    """
+  expect_output(order, "--loss 50 --seed 7", 0, """
+    Yes, we can still make it.
+
+    step     earliest  latest  slack
+    truck    11:00     12:00   1h
+    invoice  06:00     10:00   4h
+
+    Settled in round 2 at tick 31. Messages: 8 delivered, 6 lost.
+    """)
+}
+
+test "a trace tells 'by' from 'at most'" with scenarios {
+  changes = """
+    tick 5 add billing: chill by 0m after truck
+    tick 6 change billing: chill at most 0m after truck
+    """
+  with_tool(() => {
+    expect run_groceries(changes, "--trace").stdout
+        .lines()
+        .filter(line => line.contains("required"))
+      == [
+        "tick 5    required   billing: chill by 0m after truck",
+        "tick 6    required   billing: chill exactly 0m after truck",
+      ]
+  })
+}
+
 test "a trace shows an old round's conflict arriving late, and being ignored" with scenarios {
   events = """
     tick 2    delivered  truck -> pack: #1, round 1, 07:00 to 07:00

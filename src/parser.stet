@@ -184,6 +184,7 @@ fn read_gap(words: [Str]) -> (Minutes?, Minutes?) {
   match words {
     ["exactly", gap] => (read_duration(gap), read_duration(gap))
     ["at", "most", most] => (0, read_duration(most))
+    ["by", most] => (none, read_duration(most))
     ["at", "least", least] => (read_duration(least), none)
     [least, "to", most] => {
       if read_duration(least) > read_duration(most) { fail Problem.backward_gap }

@@ -12,6 +12,7 @@ test "each way of writing a requirement" {
     ("pack 1h to 60m after pick", gap(3, 0, 1, 60, 60)),
     ("pack exactly 1h after pick", gap(3, 0, 1, 60, 60)),
     ("pack at most 1h after pick", gap(3, 0, 1, 0, 60)),
+    ("pack by 1h after pick", gap(3, 0, 1, none, 60)),
     ("pack at least 1h after pick", gap(3, 0, 1, 60, none)),
     ("pick 0m to 1h5m after pack", gap(3, 1, 0, 0, 65)),
   )
@@ -85,11 +86,14 @@ test "a mistake is refused, with its line" {
     ("step a\u{1B}b 06:00 to 07:00", Problem.bad_name("a\u{1B}b")),
     ("due: pack by noon", Problem.bad_time("noon")),
     ("due: pack at most 5 after pick", Problem.bad_duration("5")),
+    ("due: pack by 1h", Problem.bad_time("1h")),
+    ("due: pack by 10:00 after pick", Problem.bad_duration("10:00")),
     ("due: load by 10:00", Problem.unknown_step("load")),
     ("step pick 07:00 to 08:00", Problem.already_in_force("pick hours")),
     ("step load 22:00 to 02:00", Problem.backward_times),
     ("due: pack 2h to 1h after pick", Problem.backward_gap),
     ("due: pack at least 1h after pack", Problem.gap_to_itself),
+    ("due: pack by 1h after pack", Problem.gap_to_itself),
     ("tick -1 withdraw due", Problem.bad_tick("-1")),
     ("tick 1 withdraw due", Problem.not_in_force("due")),
     ("tick 1 change due: pack by 10:00", Problem.not_in_force("due")),

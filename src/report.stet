@@ -111,7 +111,7 @@ fn gap_text(least: Int?, most: Int?) -> Text {
     (some(low), some(high)) if low == high => "exactly {duration_text(low)}"
     (some(low), some(high)) => "{duration_text(low)} to {duration_text(high)}"
     (some(low), none) => "at least {duration_text(low)}"
-    (none, some(high)) => "at most {duration_text(high)}"
+    (none, some(high)) => "by {duration_text(high)}"
     (none, none) => "before or"
   }
 }

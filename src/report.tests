@@ -12,6 +12,7 @@ test "a requirement is shown as it would be written" {
     "from 01:00",
     "from 01:00 to 01:05",
     "exactly 1h after pick",
+    "by 1h after pick",
     "at least 1h after pick",
     "0m to 1h5m after pick",
   )
@@ -22,7 +23,7 @@ test "a requirement is shown as it would be written" {
 test "a gap's words, written back into an order, mean the same limits" (a: Minutes, b: Minutes) {
   steps = "step pick 06:00 to 10:00\nstep pack 06:00 to 10:00\n"
   (low, high) = ("{min(a.abs(), b.abs())}m", "{max(a.abs(), b.abs())}m")
-  for limit in ["{low} to {high}", "exactly {low}", "at least {low}", "at most {low}"] {
+  for limit in ["{low} to {high}", "exactly {low}", "at least {low}", "at most {low}", "by {low}"] {
     order = parser.parse("{steps}due: pack {limit} after pick")
     expect parser.parse(steps + requirement_text(order.requirements[2], order.steps)) == order
   }
@@ -67,13 +68,14 @@ fn Draft.state_limit(edit self, edit rng: random.Rng, prefix: Str, name: Str) {
   time = 30 * rng.below(120)
   low: Minutes = 5 * rng.below(60)
   high: Minutes = low + 1 + rng.below(300)
-  (requirement, limit) = match rng.below(11) {
+  (requirement, limit) = match rng.below(13) {
     0 => (hours(line, step, time, time), "at {clock(time)}")
     1 => (hours(line, step, time, none), "from {clock(time)}")
     2 => (hours(line, step, none, time), "by {clock(time)}")
     3 | 4 => (gap(line, other, step, low, low), "exactly {span(low)} {after}")
     5 | 6 => (gap(line, other, step, low, none), "at least {span(low)} {after}")
     7 | 8 => (gap(line, other, step, 0, low), "at most {span(low)} {after}")
+    9 | 10 => (gap(line, other, step, none, low), "by {span(low)} {after}")
     else => (gap(line, other, step, low, high), "{span(low)} to {span(high)} {after}")
   }
 

@@ -21,7 +21,7 @@ pub data Requirement {
 } where from != to and (if least is some(low) and most is some(high) { low <= high } else { true })
 
 // One side of the requirement on `line`: `to` happens at least `minutes` after `from`. An upper
-// limit points backward, so "pack at most 45m after pick" is "pick at least -45m after pack".
+// limit points backward, so "pack by 45m after pick" is "pick at least -45m after pack".
 pub data Link { line: Size, from: Point, to: Point, minutes: Minutes } where from != to
 
 pub spec fn Point.is_among(self, step_count: Int) -> Bool {
