@@ -1,12 +1,7 @@
 # Notes
 
 ## Open questions
-- **Can a step's hours have a break in them?** Here they're one unbroken stretch, which may cross midnight. With breaks, an earliest and a latest time would no longer describe a workable range.
-- **Does a step take time?** Here it happens in one minute, such as a handoff, and the work is part of the gap to the next step. If work has to end within the hours too, write its start and its end as two steps.
-- **Can anything but a departure change?** Here any requirement can be changed, added or withdrawn, except that a step always has hours.
-- **Do a step's hours come round again each day?** Here they don't, so a truck at `09:00+1` conflicts with hours of `06:00 to 18:00`. Daily hours would be hours with breaks.
-- **Should the worst conflict be the one that's reported?** Here it's any one, and the network's seed may decide which. So "miss by" is about the listed requirements alone: with the groceries' truck at 14:10, it's 5m or 2h40m. To find the worst, the nodes would have to go on after the first.
-- **How large can an order be?** Here there's no limit, but memory grows with the square of the longest chain (README.md has figures). For many thousands of steps, a report would have to leave out its reasons, and the nodes would trace them only after a conflict.
+None.
 
 ## Rules that must always hold
 1. Tightening never removes a minute that belongs to a workable schedule.
@@ -19,6 +14,11 @@
 
 ## Other rules
 - Both ends of every range are included.
+- A step's hours are one unbroken stretch, which may cross midnight. They don't come round daily, so a truck at `09:00+1` conflicts with hours of `06:00 to 18:00`.
+- A step happens in one minute, such as a handoff, and its work is part of the gap to the next step. If work has to end within the hours too, write its start and its end as two steps.
+- Any requirement can be changed, added or withdrawn, except that a step always has hours.
+- Any one conflict may be reported, and the network's seed may decide which. Its "miss by" is about the listed requirements alone.
+- An order has no size limit. Memory grows with the square of the longest chain, and the speed and memory that README.md gives will do.
 - The order in which steps are listed requires nothing of their times. But a step talks to those listed next to it, as well as those it shares a gap with, so that a round or a conflict reaches everyone.
 - Both steps of a gap are told of a change to it in the same tick.
 - Any change starts a fresh round, even one that repeats the same numbers. Each node counts rounds for itself, so changes at different steps may share a round.

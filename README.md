@@ -74,14 +74,19 @@ These hold for any order and any changes, whichever messages are lost, repeated 
 - **A conflict is one loop, with nothing to spare.** Each requirement starts where the one before it ends, and no step is visited twice. Leave out any one, and the others that are listed can all hold. The order may still have another conflict, which may miss by more.
 - **A conflict's numbers add up.** Each "no earlier than" follows from its own line and those above it, and "due by" from the last line alone. The last two are about the same step, and "miss by" is the difference between them.
 
-The proofs start from the order as it was read, and stop at the answer's numbers, before they're put into words. They say nothing of a run that panics or never ends. Of the reading, it's proved only that an order has steps, and names no step that it doesn't have.
+Those proofs start from the order as it was read, and stop at the answer's numbers, before they're put into words. They say nothing of a run that panics or never ends. Of the reading, just two things are proved:
+
+- An order has steps, and names no step that it doesn't have.
+- The requirement that's made from a gap's words, `B ... after A`, never lets B come before A, unless it's worded with `by`. Splitting a line into those words, and putting that requirement in the order, are only tested.
 
 **Checked on every run:** every step has hours, a gap joins two different steps, and no range ends before it starts. The parser refuses an order that breaks these, and the program would panic if one got past it.
 
 **Only tested:**
 
 - That the nodes do settle, without a panic. The tests run them over the simulated network, and over hostile ones that starve a node or hold messages back through several rounds. They compare thousands of verdicts with trying every schedule, and with a central solver.
-- Reading the order, wording the answer, the trace and the exit codes. For thousands of random orders, a test works out each printed time, slack and "miss by" again from what the order said.
+- Reading the order, wording the answer, the trace and the exit codes. For thousands of random orders, a test works out each printed time, slack and "miss by" again from what the order said. Another writes gaps back into an order as they're shown, and gets the same limits.
 - That the simulator loses, delays, reorders and repeats messages as it's asked to, and makes each change at its tick.
+
+The owner has decided that tests are enough for settling, reading and wording.
 
 An order of 1,000 steps in a line takes under a second on the default network. Every bound carries its whole chain, so 4,000 take about 16 s and 800 MB. Other networks can be much slower: the 1,000 take about 12 s with `--loss 0 --delay 1`, and minutes with `--loss 0 --repeat 99`.
