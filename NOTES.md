@@ -11,6 +11,9 @@ None.
 5. Lost, repeated and reordered messages may delay the answer, but never change the windows, or whether there's a conflict.
 6. We're never told that we can make it, or offered a minute, on a schedule that puts B before A while `B at most D after A` is in force.
 7. A conflict shows each gap in words that, written back into an order, mean the same limits.
+8. A plan works: with its printed numbers the order is workable, at every minute of its windows, and nothing has given more than it's allowed.
+9. A plan uses the least of the last allowance, then the least of the one before it, and so on, whatever the network does.
+10. We're told that there's no plan only when there's none.
 
 ## Other rules
 - Both ends of every range are included.
@@ -27,3 +30,7 @@ None.
 - A line ends with LF or CR LF. A comment with text after any other line break, such as a bare CR, is a mistake in the order.
 - A time or a duration can be up to a billion minutes, and a tick up to 2^56. Loss stops at 99%, since nothing would settle at 100%, and the average delay at 100 ticks.
 - A delivered message may leave a copy on the network, which can be lost, late or repeated in its turn. Repeats stop at 99%, since no message would ever leave at 100%.
+- An allowance is a duration like any other, so one of over a billion minutes is a mistake in the order.
+- An allowance applies even if its end can't move, as with `0m`, or `shorter` on an `at most` gap, whose lower limit is `0m`. So a "No" is then still followed by a plan or a remaining conflict.
+- A time has no `shorter` or `longer` end, and a gap has no `earlier` or `later` one. So if a `change` turns one into the other, its old allowances don't apply, unless another turns it back.
+- A plan is worked out after the run, with no message lost or late. None of that is traced or counted, and the network's options don't decide which remaining conflict is shown.
