@@ -1,11 +1,14 @@
 // An order: its steps, what's required of them at first, and how that changes during a run.
+import ./allowance { Allowance }
 import ./requirement { Requirement }
 
-// `changes` are in the order that they happen.
+// `changes` are in the order that they happen. `allowances` are those that no `withdraw` ended,
+// with the most willing first.
 pub data Order {
   steps: List<Text> = [],
   requirements: List<Requirement> = [],
   changes: List<Change> = [],
+  allowances: List<Allowance> = [],
 }
 
 // Withdraws the requirement called `name`, if there is one, and states `replacement`, if there is

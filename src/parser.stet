@@ -1,4 +1,5 @@
 // Reads an order from its text, which README.md describes.
+import ./allowance { Allowance, Direction }
 import ./notation
 import ./order { Change, Order }
 import ./requirement { Minutes, Point, Requirement, time_of }
@@ -9,6 +10,7 @@ pub type Problem =
   | not_a_statement
   | not_a_requirement
   | not_a_change
+  | not_an_allowance
   | bad_name(Text)
   | bad_time(Text)
   | bad_duration(Text)
@@ -16,6 +18,8 @@ pub type Problem =
   | unknown_step(Text)
   | already_in_force(Text)
   | not_in_force(Text)
+  | no_such_end(Text, Direction)
+  | already_allowed(Text, Direction)
   | backward_times
   | backward_gap
   | gap_to_itself
@@ -35,6 +39,7 @@ fn Problem.message(self) -> Text {
     :not_a_requirement =>
       "expected a requirement such as 'truck at 11:00' or 'pack 20m to 1h after pick'"
     :not_a_change => "expected 'tick N add ...', 'tick N change ...' or 'tick N withdraw NAME'"
+    :not_an_allowance => "expected 'allow NAME DURATION' and then earlier, later, shorter or longer"
     :bad_name(word) => "'{word}' can't be a name"
     :bad_time(word) => "'{word}' isn't a time such as 06:30 or 06:30+1, up to a billion minutes"
     :bad_duration(word) => "'{word}' isn't a duration such as 45m or 1h30m, up to a billion minutes"
@@ -42,6 +47,8 @@ fn Problem.message(self) -> Text {
     :unknown_step(name) => "no step called '{name}' is listed above"
     :already_in_force(name) => "'{name}' is already in force"
     :not_in_force(name) => "no requirement called '{name}' is in force"
+    :no_such_end(name, direction) => "'{name}' has no end that can be made {direction.name}"
+    :already_allowed(name, direction) => "'{name}' is already allowed to be {direction.name}"
     :backward_times => "the second time is before the first; for the next day, add +1 to it"
     :backward_gap => "the second duration is shorter than the first"
     :gap_to_itself => "a gap needs two different steps"
@@ -53,7 +60,7 @@ fn Problem.message(self) -> Text {
 type Parser {
   order: Order = Order {},
   line: Size = 0,
-  in_force: Set<Text> = Set(),  // The requirements' names, as of this line.
+  in_force: Map<Text, Requirement> = Map(),  // By name, as of this line.
 }
   claim @order.names_only_its_steps()
 
@@ -78,11 +85,12 @@ fn Parser.read_line(edit self, line: Str) {
   match words {
     [] => {}
     ["tick", ..] => @read_change(words[1..])
+    ["allow", ..] => @read_allowance(words[1..])
     else => {
       if not @order.changes.is_empty() { fail Problem.out_of_order }
       if words is ["step", name, ..] { @order.steps.push(read_name(name)) }
       requirement = @read_statement(words)
-      @introduce(requirement.name)
+      @introduce(requirement)
       @order.requirements.push(requirement)
     }
   }
@@ -107,31 +115,53 @@ fn Parser.read_change(edit self, words: [Str]) {
   match words[1..] {
     ["add", ..] => {
       added = @read_statement(words[2..])
-      @introduce(added.name)
+      @introduce(added)
       @order.changes.push(Change { tick, name: added.name, replacement: added })
     }
     ["change", ..] => {
       changed = @read_statement(words[2..])
       if not @in_force.has(changed.name) { fail Problem.not_in_force(changed.name) }
+      @in_force[changed.name] = changed
       @order.changes.push(Change { tick, name: changed.name, replacement: changed })
     }
     ["withdraw", name] => {
-      if not @in_force.swap_remove(name) { fail Problem.not_in_force(name) }
+      if @in_force.swap_remove(name) is none { fail Problem.not_in_force(name) }
+      @order.allowances.retain(allowance => allowance.name != name)
       @order.changes.push(Change { tick, name, replacement: none })
     }
     else => fail Problem.not_a_change
   }
 }
 
-fn Parser.introduce(edit self, name: Str) {
-  if @in_force.has(name) { fail Problem.already_in_force(name) }
-  @in_force.add(name)
+fn Parser.read_allowance(edit self, words: [Str]) {
+  name: Text = match words {
+    [label, _, _] => label
+    [step, "hours", _, _] => hours_name(step)
+    else => fail Problem.not_an_allowance
+  }
+
+  direction = Direction.from_name(words[words.size - 1]) else fail Problem.not_an_allowance
+  minutes = read_duration(words[words.size - 2])
+  requirement = @in_force.get(name) else fail Problem.not_in_force(name)
+  if direction.side_of(requirement) is none { fail Problem.no_such_end(name, direction) }
+  if @order.allowances.any(other => other.name == name and other.direction == direction) {
+    fail Problem.already_allowed(name, direction)
+  }
+
+  @order.allowances.push(Allowance { name, direction, minutes })
+}
+
+// `withdraw` takes one word, so the space in this name keeps a step from losing its hours.
+fn hours_name(step: Str) -> Text { "{step} hours" }
+
+fn Parser.introduce(edit self, requirement: Requirement) {
+  if @in_force.has(requirement.name) { fail Problem.already_in_force(requirement.name) }
+  @in_force[requirement.name] = requirement
 }
 
 fn Parser.read_statement(self, words: [Str]) -> Requirement {
   if words is ["step", step, opens, "to", closes] {
-    // `withdraw` takes one word, so the space in this name keeps a step from losing its hours.
-    return @read_requirement("{step} hours", step, ["from", opens, "to", closes])
+    return @read_requirement(hours_name(step), step, ["from", opens, "to", closes])
   }
 
   [label, step, ..] = words else fail Problem.not_a_statement

@@ -123,3 +123,88 @@ test "no choice of names lets a change take a step's hours away" {
   for made in order.changes { in_force = made.applied_to(in_force) }
   expect in_force.any(stated => stated.least is not none and stated.most is not none)
 }
+
+fn allowances_in(lines: Str) -> List<Text> {
+  parse(two_steps + lines).allowances.map(it => "{it.name} {it.minutes} {it.direction.name}")
+}
+
+test "an allowance may stand wherever its requirement is in force" {
+  lines = """
+    allow pick hours 30m earlier
+    hours: pack at most 1h after pick
+    allow hours 0m shorter
+    allow: pack by 23:00
+    tick 1 add due: pack by 23:00
+    allow due 1h30m later  # if we must
+    tick 2 change due: pack at least 1h after pick
+    allow due 5m shorter
+    allow hours 1000000000m longer
+    allow allow 1m later
+    """
+  expect allowances_in(lines) == [
+    "pick hours 30 earlier",
+    "hours 0 shorter",
+    "due 90 later",
+    "due 5 shorter",
+    "hours 1000000000 longer",
+    "allow 1 later",
+  ]
+  expect parse(two_steps + lines).changes.size == 2
+}
+
+test "a withdrawal ends that name's allowances for good" {
+  lines = """
+    pick: pack at 23:00
+    allow pick 1m earlier
+    allow pick hours 2m later
+    allow pick 3m later
+    tick 1 withdraw pick
+    tick 1 add pick: pack at 23:00
+    allow pick 4m later
+    """
+  expect allowances_in(lines) == ["pick hours 2 later", "pick 4 later"]
+}
+
+test "only an end that the requirement has on that line can be allowed to move" {
+  (limit, ends) = each(
+    ("at 23:00", "earlier later"),
+    ("from 00:00 to 23:00", "earlier later"),
+    ("from 23:00", "earlier"),
+    ("by 23:00", "later"),
+    ("exactly 1h after pick", "shorter longer"),
+    ("1h to 2h after pick", "shorter longer"),
+    ("at most 1h after pick", "shorter longer"),
+    ("at least 1h after pick", "shorter"),
+    ("by 1h after pick", "longer"),
+  )
+  before = each("\n", "\ntick 1 add ", "due: pack by 23:00\ntick 1 change ")
+  direction = each(Direction.all)
+  lines = "{before}due: pack {limit}\nallow due 5m {direction.name}"
+  if ends.contains(direction.name) {
+    expect allowances_in(lines) == ["due 5 {direction.name}"]
+  } else {
+    expect allowances_in(lines) fails Invalid.line(5, :no_such_end("due", direction))
+  }
+}
+
+test "a mistake in an allowance is refused, with its line" {
+  due = "due: pack by 23:00\n"
+  (text, problem) = each(
+    ("allow", Problem.not_an_allowance),
+    ("allow due 5m", Problem.not_an_allowance),
+    ("allow due 5m sooner", Problem.not_an_allowance),
+    ("allow pick times 5m later", Problem.not_an_allowance),
+    ("tick 1 allow due 5m later", Problem.not_a_change),
+    ("allow due -5m later", Problem.bad_duration("-5m")),
+    ("allow due 1000000001m later", Problem.bad_duration("1000000001m")),
+    ("allow pick 5m later", Problem.not_in_force("pick")),
+    ("allow load hours 5m later", Problem.not_in_force("load hours")),
+    ("tick 1 withdraw due\nallow due 5m later", Problem.not_in_force("due")),
+    ("allow due 0m later\nallow due 5m later", Problem.already_allowed("due", :later)),
+    (
+      "allow due 5m later\ntick 1 change due: pack at 23:00\nallow due 5m later",
+      Problem.already_allowed("due", :later),
+    ),
+  )
+  expect parse(two_steps + due + text) fails Invalid.line(3 + text.lines().size, problem)
+}
