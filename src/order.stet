@@ -46,3 +46,9 @@ pub fn Change.applied_to(self, requirements: [Requirement]) -> List<Requirement>
   if @replacement is some(replacement) { kept.push(replacement) }
   kept
 }
+
+pub fn Order.final_requirements(self) -> List<Requirement> {
+  var in_force = copy @requirements
+  for change in @changes { in_force = change.applied_to(in_force) }
+  in_force
+}

@@ -54,6 +54,13 @@ pub spec fn Link.is_met(self, schedule: [Int]) -> Bool {
   time_of(schedule, @from) + @minutes <= time_of(schedule, @to)
 }
 
+// It's 0 if the schedule meets the link.
+pub fn Link.missed_by(self, schedule: [Int]) -> Int {
+  start = if @from is :step(step) { schedule[step] } else { 0 }
+  end = if @to is :step(step) { schedule[step] } else { 0 }
+  max(start + @minutes - end, 0)
+}
+
 pub spec fn Link.joins(self, from: Point, to: Point) -> Bool { @from == from and @to == to }
 
 pub fn Requirement.lower_link(self) -> Link? {
