@@ -4,6 +4,7 @@ import io
 import system
 import ./order { Order }
 import ./parser
+import ./plan { Remedy }
 import ./report
 import ./simulation { Conditions, Delay, Loss, Outcome, Repeats }
 
@@ -52,6 +53,10 @@ fn simulate_and_print(order: Order, options: Options) -> Outcome {
 
   if options.trace { print("\n") }
   print(report.outcome_text(outcome, order.steps))
+  if outcome.verdict is :conflict(_) and Remedy.of(order) is some(remedy) {
+    print("\n{report.remedy_text(remedy, order.steps)}")
+  }
+
   outcome
 }
 

@@ -1,8 +1,10 @@
 // Puts a verdict, and the events that led to it, into words.
 import unicode
+import ./allowance { Give }
 import ./explanation { Bound, explain }
 import ./node { Body }
 import ./notation { duration_text, time_text }
+import ./plan { Remedy }
 import ./requirement { Point, Requirement }
 import ./simulation { Event, Outcome }
 import ./verdict { Reason, Windows, is_one_loop }
@@ -11,12 +13,25 @@ pub fn outcome_text(outcome: Outcome, steps: [Text]) -> Text {
   proved require if outcome.verdict is :conflict(reasons) { is_one_loop(reasons) }
 
   answer = match outcome.verdict {
-    :workable(windows) => windows_text(windows, steps)
-    :conflict(reasons) => conflict_text(reasons, steps)
+    :workable(windows) => "Yes, we can still make it.\n\n{windows_text(windows, steps)}"
+    :conflict(reasons) => conflict_text("No. These requirements", reasons, steps)
   }
 
   traffic = "{outcome.traffic.delivered} delivered, {outcome.traffic.lost} lost"
   "{answer}\nSettled in round {outcome.round} at tick {outcome.tick}. Messages: {traffic}.\n"
+}
+
+pub fn remedy_text(remedy: Remedy, steps: [Text]) -> Text {
+  proved require if remedy is :no_plan(reasons) { is_one_loop(reasons) }
+
+  match remedy {
+    :plan(gives, windows) => {
+      tables = "{gives_text(gives, steps)}\n{windows_text(windows, steps)}"
+      "We can make it if these give:\n\n{tables}"
+    }
+    :no_plan(reasons) =>
+      conflict_text("Even with every allowance used in full, these", reasons, steps)
+  }
 }
 
 pub fn event_text(tick: Int, event: Event, steps: [Text]) -> Text {
@@ -54,11 +69,22 @@ fn windows_text(windows: Windows, steps: [Text]) -> Text {
     rows.push([name, time_text(earliest), time_text(latest), duration_text(latest - earliest)])
   }
 
-  "Yes, we can still make it.\n\n{unicode.format_table(rows, [])}"
+  unicode.format_table(rows, [])
+}
+
+fn gives_text(gives: [Give], steps: [Text]) -> Text {
+  var rows = List<List<Text>>()
+  for give in gives {
+    if give.minutes == 0 { continue }
+    amount = "{duration_text(give.minutes)} {give.direction.name}"
+    rows.push(["line {give.requirement.line}", requirement_text(give.amended(), steps), amount])
+  }
+
+  unicode.format_table(rows, [])
 }
 
 // Each row carries the sum so far, so that a reader can check the chain a line at a time.
-fn conflict_text(reasons: [Reason], steps: [Text]) -> Text {
+fn conflict_text(subject: Str, reasons: [Reason], steps: [Text]) -> Text {
   proved require is_one_loop(reasons)
 
   explanation = explain(reasons)
@@ -73,7 +99,7 @@ fn conflict_text(reasons: [Reason], steps: [Text]) -> Text {
   }
 
   missed_by = duration_text(explanation.missed_by)
-  heading = "No. These requirements can't all hold, and miss by {missed_by}."
+  heading = "{subject} can't all hold, and miss by {missed_by}."
   "{heading}\n\n{unicode.format_table(rows, [])}"
 }
 
