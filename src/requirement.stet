@@ -54,6 +54,10 @@ pub spec fn Link.is_met(self, schedule: [Int]) -> Bool {
   time_of(schedule, @from) + @minutes <= time_of(schedule, @to)
 }
 
+pub spec fn Link.span_in(self, schedule: [Int]) -> Int {
+  time_of(schedule, @to) - time_of(schedule, @from)
+}
+
 // It's 0 if the schedule meets the link.
 pub fn Link.missed_by(self, schedule: [Int]) -> Int {
   start = if @from is :step(step) { schedule[step] } else { 0 }
