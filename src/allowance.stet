@@ -1,5 +1,5 @@
 // What may give after a "No", and how far.
-import ./requirement { Link, Minutes, Requirement, max_minutes }
+import ./requirement { Link, Minutes, Requirement, is_workable, max_minutes, time_of }
 
 pub type End = lower | upper
 
@@ -35,8 +35,59 @@ fn room_at(end: End, requirement: Requirement) -> Int {
   }
 }
 
+pub spec fn allows_no_end_twice(allowances: [Allowance]) -> Bool {
+  every at, one in allowances {
+    every other in allowances[..at] { one.name != other.name or one.direction != other.direction }
+  }
+}
+
+// Each moves a different end of one of these requirements.
+pub spec fn are_ends_of(gives: [Give], requirements: [Requirement]) -> Bool {
+  every at, give in gives {
+    requirements.has(give.requirement) and every earlier in 0..at {
+      not gives[earlier].moves(give.direction.end, give.requirement)
+    }
+  }
+}
+
+// How far past this end the schedule goes. It's negative if the schedule stops short.
+pub spec fn Give.overrun(self, schedule: [Int]) -> Int {
+  gap = time_of(schedule, @requirement.to) - time_of(schedule, @requirement.from)
+  match @direction.end {
+    :lower => (@requirement.least else gap) - gap
+    :upper => gap - (@requirement.most else gap)
+  }
+}
+
+// The schedule goes past no end, except one that gives, and then no further than it gives.
+pub spec fn works_if(gives: [Give], schedule: [Int], requirements: [Requirement]) -> Bool {
+  (every give in gives { give.overrun(schedule) <= give.minutes })
+    and every requirement in requirements {
+      requirement.is_met(schedule) or any give in gives {
+        give.requirement == requirement and give.overrun(schedule) > 0
+      }
+    }
+}
+
 // The most that this allowance lets give, or none if it doesn't apply to these requirements.
 pub fn Allowance.in_full(self, requirements: [Requirement]) -> Give? {
+  claim if result is some(give) {
+    requirements.has(give.requirement)
+      and give.requirement.name == @name
+      and give.direction == @direction
+      and give.minutes <= @minutes
+  }
+
+  // It gives less only where the end has to stop.
+  claim if result is some(give) and give.minutes < @minutes {
+    give.new_limit() is some(limit)
+      and if @direction.end is :lower { limit <= 0 } else { limit == 1_000_000_000 }
+  }
+
+  claim if requirements.first_where(known => known.name == @name) is some(named) {
+    (result is none) == (@direction.side_of(named) is none)
+  }
+
   requirement = try requirements.first_where(known => known.name == @name)
   if @direction.side_of(requirement) is none { return none }
 
@@ -45,6 +96,10 @@ pub fn Allowance.in_full(self, requirements: [Requirement]) -> Give? {
 }
 
 pub fn Give.side(self) -> Link {
+  claim every schedule: [Int] {
+    result.minutes - result.span_in(schedule) == @overrun(schedule)
+  }
+
   @direction.side_of(@requirement) else panic("only an end that's there can give")
 }
 
@@ -61,6 +116,17 @@ fn Give.new_limit(self) -> Minutes? {
 
 // The requirement as a plan states it. If its two ends were equal, it moves whole.
 pub fn Give.amended(self) -> Requirement {
+  // It lets a schedule go this far past this end, and no further, and past no other.
+  claim every schedule: [Int] {
+    if @overrun(schedule) == @minutes { result.is_met(schedule) }
+  }
+
+  claim every schedule: [Int] {
+    if result.is_met(schedule) {
+      @requirement.is_met(schedule) or 0 < @overrun(schedule) <= @minutes
+    }
+  }
+
   limit = @new_limit()
   if @requirement.least == @requirement.most {
     return Requirement { ..@requirement, least: limit, most: limit }
@@ -74,6 +140,11 @@ pub fn Give.amended(self) -> Requirement {
 
 // Moves each end that gives and no other, so whatever was workable still is.
 pub fn widened(requirements: [Requirement], gives: [Give]) -> List<Requirement> {
+  proved require are_ends_of(gives, requirements)
+  claim every schedule: [Int] {
+    is_workable(schedule, result) == works_if(gives, schedule, requirements)
+  }
+
   requirements.map(requirement => widen(requirement, gives))
 }
 

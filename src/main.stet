@@ -2,6 +2,7 @@
 import cli
 import io
 import system
+import ./allowance { allows_no_end_twice }
 import ./order { Order }
 import ./parser
 import ./plan { Remedy }
@@ -38,7 +39,7 @@ fn read_order(file: cli.File?) -> Order {
 }
 
 fn simulate_and_print(order: Order, options: Options) -> Outcome {
-  proved require order.is_well_formed()
+  proved require order.is_well_formed() and allows_no_end_twice(order.allowances)
 
   conditions = Conditions {
     seed: options.seed,

@@ -48,7 +48,16 @@ pub fn Change.applied_to(self, requirements: [Requirement]) -> List<Requirement>
 }
 
 pub fn Order.final_requirements(self) -> List<Requirement> {
+  proved require @names_only_its_steps()
+  claim result == in_force_after(@changes, @requirements)
+  claim every requirement in result { requirement.is_among(@steps.size) }
+
   var in_force = copy @requirements
-  for change in @changes { in_force = change.applied_to(in_force) }
+  for done, change in @changes {
+    invariant in_force == in_force_after(@changes[..done], @requirements)
+
+    in_force = change.applied_to(in_force)
+  }
+
   in_force
 }

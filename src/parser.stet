@@ -1,5 +1,5 @@
 // Reads an order from its text, which README.md describes.
-import ./allowance { Allowance, Direction }
+import ./allowance { Allowance, Direction, allows_no_end_twice }
 import ./notation
 import ./order { Change, Order }
 import ./requirement { Minutes, Point, Requirement, time_of }
@@ -63,9 +63,11 @@ type Parser {
   in_force: Map<Text, Requirement> = Map(),  // By name, as of this line.
 }
   claim @order.names_only_its_steps()
+  claim allows_no_end_twice(@order.allowances)
 
 pub fn parse(text: Str) -> Order {
   claim if succeeds { result.is_well_formed() }
+  claim if succeeds { allows_no_end_twice(result.allowances) }
 
   var parser = Parser {}
   for line in text.trim_prefix("\u{FEFF}").lines() {

@@ -1,15 +1,73 @@
 // After a "No": the least that has to give for the whole order to be workable.
-import ./allowance { Give, widened }
-import ./order { Order }
-import ./requirement { Requirement }
+import ./allowance { Give, allows_no_end_twice, are_ends_of, widened, works_if }
+import ./order { Order, in_force_after }
+import ./requirement { Requirement, is_workable }
 import ./trial { closest_schedule, settle, windows_of }
-import ./verdict { Reason, Windows }
+import ./verdict { Reason, Windows, is_one_loop, is_real_conflict }
 
 // A plan has a give for each allowance that applies, with 0 minutes if it isn't used.
 pub type Remedy = plan(gives: List<Give>, Windows) | no_plan(List<Reason>)
 
+pub spec fn Remedy.is_right_for(
+  self,
+  requirements: [Requirement],
+  allowed: [Give],
+  step_count: Int,
+) -> Bool {
+  match self {
+    :plan(plan, windows) => is_within(plan, allowed)
+      and is_least(plan, requirements, allowed)
+      and windows.earliest.size == step_count
+      and windows.are_exact(as_printed(plan, requirements))
+    :no_plan(reasons) => is_one_loop(reasons)
+      and every plan: [Give] { not is_a_plan(plan, requirements, allowed) }
+  }
+}
+
+// Nothing gives more than it's allowed.
+pub spec fn is_within(plan: [Give], allowed: [Give]) -> Bool {
+  plan.size == allowed.size and every at, give in plan {
+    give.requirement == allowed[at].requirement
+      and give.direction == allowed[at].direction
+      and give.minutes <= allowed[at].minutes
+  }
+}
+
+pub spec fn is_a_plan(plan: [Give], requirements: [Requirement], allowed: [Give]) -> Bool {
+  is_within(plan, allowed) and any schedule: [Int] { works_if(plan, schedule, requirements) }
+}
+
+// Of the last allowance on which another plan differs, that plan uses more.
+pub spec fn is_least(plan: [Give], requirements: [Requirement], allowed: [Give]) -> Bool {
+  plan.size == allowed.size and every other: [Give] {
+    if is_a_plan(other, requirements, allowed) {
+      every at in 0..plan.size {
+        if every later in at + 1..plan.size { other[later].minutes == plan[later].minutes } {
+          plan[at].minutes <= other[at].minutes
+        }
+      }
+    }
+  }
+}
+
+// The plan's rows, and the requirements that have no row.
+pub spec fn as_printed(plan: [Give], requirements: [Requirement]) -> [Requirement] {
+  used = plan.filter(give => give.minutes > 0)
+  used.map(give => give.amended())
+    + requirements.filter(requirement => not used.any(give => give.requirement == requirement))
+}
+
 // Returns none if no allowance applies.
 pub fn Remedy.of(order: Order) -> Remedy? {
+  proved require order.is_well_formed() and allows_no_end_twice(order.allowances)
+  spec in_force = order.final_requirements()
+  spec in_full = order.allowances.filter_map(allowance => allowance.in_full(in_force))
+  claim (result is none) == in_full.is_empty()
+  claim if result is some(remedy) { remedy.is_right_for(in_force, in_full, order.steps.size) }
+  claim if result is some(:no_plan(reasons)) {
+    is_real_conflict(reasons, widened(in_force, in_full))
+  }
+
   if order.allowances.is_empty() { return none }
   requirements = order.final_requirements()
   allowed = order.allowances.filter_map(allowance => allowance.in_full(requirements))
@@ -19,22 +77,123 @@ pub fn Remedy.of(order: Order) -> Remedy? {
 }
 
 fn search(requirements: [Requirement], allowed: [Give], step_count: Size) -> Remedy {
+  proved require every requirement in requirements { requirement.is_among(step_count) }
+  proved require are_ends_of(allowed, requirements)
+  claim result.is_right_for(requirements, allowed, step_count)
+  claim if result is :no_plan(reasons) { is_real_conflict(reasons, widened(requirements, allowed)) }
+
   if settle(widened(requirements, allowed), step_count) is :conflict(reasons) {
+    prove every plan: [Give] { not is_a_plan(plan, requirements, allowed) } by {
+      using_all_loses_nothing(plan, requirements, allowed)
+    }
+
     return :no_plan(reasons)
   }
 
   plan = least_plan(requirements, allowed, step_count)
-  :plan(plan, windows_of(widened(requirements, plan), step_count))
+  windows = windows_of(widened(requirements, plan), step_count)
+  proof needed_is_least(plan, requirements, allowed)
+  prove every schedule: [Int] {
+    is_workable(schedule, as_printed(plan, requirements)) == works_if(plan, schedule, requirements)
+  } by {
+    moving_whole_loses_nothing(plan, requirements, allowed, schedule)
+  }
+
+  :plan(plan, windows)
 }
 
 // Starts with every allowance used in full, and cuts each back as far as it can go, last first.
 fn least_plan(requirements: [Requirement], allowed: [Give], step_count: Size) -> List<Give> {
+  proved require every requirement in requirements { requirement.is_among(step_count) }
+  proved require are_ends_of(allowed, requirements)
+  proved require is_a_plan(allowed, requirements, allowed)
+  claim is_a_plan(result, requirements, allowed)
+  claim every at in 0..result.size { is_needed(at, result, requirements, allowed) }
+
   var plan = copy allowed
   for at in reverse 0..plan.size {
+    invariant is_a_plan(plan, requirements, allowed)
+    invariant every waiting in 0..at { plan[waiting] == allowed[waiting] }
+    invariant every done in at..plan.size { is_needed(done, plan, requirements, allowed) }
+
+    spec before = plan
     side = plan[at].side()
     schedule = closest_schedule(side, widened(requirements, plan), step_count)
     plan[at].minutes = side.missed_by(schedule)
+    prove works_if(plan, schedule, requirements)
+    prove is_needed(at, plan, requirements, allowed)
   }
 
   plan
+}
+
+// No schedule can do with less of this give, unless it takes more of a later one.
+spec fn is_needed(at: Int, plan: [Give], requirements: [Requirement], allowed: [Give]) -> Bool {
+  0 <= at < plan.size and every schedule: [Int] {
+    if works_if(allowed, schedule, requirements) and every later in at + 1..plan.size {
+      plan[later].overrun(schedule) <= plan[later].minutes
+    } {
+      plan[at].minutes <= max(plan[at].overrun(schedule), 0)
+    }
+  }
+}
+
+proof fn using_all_loses_nothing(plan: [Give], requirements: [Requirement], allowed: [Give]) {
+  claim every schedule: [Int] {
+    if is_within(plan, allowed) and works_if(plan, schedule, requirements) {
+      works_if(allowed, schedule, requirements)
+    }
+  }
+}
+
+proof fn needed_is_least(plan: [Give], requirements: [Requirement], allowed: [Give]) {
+  require is_within(plan, allowed)
+  require every at in 0..plan.size { is_needed(at, plan, requirements, allowed) }
+  claim is_least(plan, requirements, allowed)
+}
+
+// Every schedule uses all that a least plan gives, so none is lost when the other end follows.
+proof fn moving_whole_loses_nothing(
+  plan: [Give],
+  requirements: [Requirement],
+  allowed: [Give],
+  schedule: [Int],
+) {
+  require is_a_plan(plan, requirements, allowed), are_ends_of(allowed, requirements)
+  require every at in 0..plan.size { is_needed(at, plan, requirements, allowed) }
+  claim is_workable(schedule, as_printed(plan, requirements))
+    == works_if(plan, schedule, requirements)
+
+  if works_if(plan, schedule, requirements) {
+    using_all_loses_nothing(plan, requirements, allowed)
+    prove every at, give in plan {
+      if give.minutes > 0 { give.overrun(schedule) == give.minutes }
+    } by {
+      prove is_needed(at, plan, requirements, allowed)
+    }
+
+    prove every give in plan {
+      if give.minutes > 0 { give.amended().is_met(schedule) }
+    }
+
+    prove is_workable(schedule, as_printed(plan, requirements))
+  }
+
+  if is_workable(schedule, as_printed(plan, requirements)) {
+    printed_numbers_give_no_more(plan, requirements, schedule)
+  }
+}
+
+proof fn printed_numbers_give_no_more(plan: [Give], requirements: [Requirement], schedule: [Int]) {
+  require are_ends_of(plan, requirements), is_workable(schedule, as_printed(plan, requirements))
+  claim works_if(plan, schedule, requirements)
+
+  prove every give in plan {
+    if give.minutes > 0 { give.amended().is_met(schedule) }
+  }
+
+  prove every requirement in requirements {
+    requirement.is_met(schedule)
+      or any give in plan { give.requirement == requirement and give.minutes > 0 }
+  }
 }
