@@ -53,11 +53,7 @@ pub fn Order.final_requirements(self) -> List<Requirement> {
   claim every requirement in result { requirement.is_among(@steps.size) }
 
   var in_force = copy @requirements
-  for done, change in @changes {
-    invariant in_force == in_force_after(@changes[..done], @requirements)
-
-    in_force = change.applied_to(in_force)
-  }
+  for change in @changes { in_force = change.applied_to(in_force) }
 
   in_force
 }

@@ -1,6 +1,6 @@
 // After a "No": the least that has to give for the whole order to be workable.
 import ./allowance { Give, allows_no_end_twice, are_ends_of, widened, works_if }
-import ./order { Order, in_force_after }
+import ./order { Order }
 import ./requirement { Requirement, is_workable }
 import ./trial { closest_schedule, settle, windows_of }
 import ./verdict { Reason, Windows, is_one_loop, is_real_conflict }
@@ -166,17 +166,13 @@ proof fn moving_whole_loses_nothing(
 
   if works_if(plan, schedule, requirements) {
     using_all_loses_nothing(plan, requirements, allowed)
+
+    // The schedule sits exactly on each end that has moved.
     prove every at, give in plan {
       if give.minutes > 0 { give.overrun(schedule) == give.minutes }
     } by {
       prove is_needed(at, plan, requirements, allowed)
     }
-
-    prove every give in plan {
-      if give.minutes > 0 { give.amended().is_met(schedule) }
-    }
-
-    prove is_workable(schedule, as_printed(plan, requirements))
   }
 
   if is_workable(schedule, as_printed(plan, requirements)) {

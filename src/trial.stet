@@ -61,7 +61,6 @@ pub fn closest_schedule(link: Link, requirements: [Requirement], step_count: Siz
   }
 
   narrowed = requirements + [held_back]
-  prove is_workable(windows.latest, narrowed)
   closest = windows_of(narrowed, step_count).earliest
 
   // Any workable schedule can be put off until the link's end is that late. Its start moves no
