@@ -116,8 +116,8 @@ fn cells(row: Str) -> List<Text> {
   row.split_text("  ").filter_map(cell => if cell.is_blank() { none } else { Text(cell.trim()) })
 }
 
-fn expect_windows(heading: Str, rows: [List<Text>], requirements: [Requirement]) {
-  expect heading == "Yes, we can still make it." and rows.size == names.size + 1
+fn expect_windows(rows: [List<Text>], requirements: [Requirement]) {
+  expect rows.size == names.size + 1
   most = longest_gaps(requirements, names.size)
   for step, name in names {
     (earliest, latest) = (-most[step][names.size], most[names.size][step])
@@ -136,7 +136,12 @@ fn moment(start: Point, minutes: Int) -> Text {
 
 // Follows the rows from the start, and works out each one's number from the requirement beside it.
 // Returns whether they were counted from midnight.
-fn expect_conflict(heading: Str, rows: [List<Text>], statements: [Statement]) -> Bool {
+fn expect_conflict(
+  subject: Str,
+  heading: Str,
+  rows: [List<Text>],
+  statements: [Statement],
+) -> Bool {
   quoted = rows.map(row => {
     statements.first_where(
       stated => row[..2] == ["line {stated.requirement.line}", stated.words]
@@ -159,7 +164,7 @@ fn expect_conflict(heading: Str, rows: [List<Text>], statements: [Statement]) ->
       due = -step
       expect next == start and earliest > due
       expect rows[at][2] == "but {label(reached)} is due by {moment(start, due)}"
-      expect heading == "No. These requirements can't all hold, and miss by {span(earliest - due)}."
+      expect heading == "{subject} can't all hold, and miss by {span(earliest - due)}."
     }
 
     expect can_all_hold(quoted[..at] + quoted[at + 1..])
@@ -182,14 +187,15 @@ fn expect_right_answer(seed: Int) -> Answer {
   statements = draft.in_force.values()
   requirements = statements.map(stated => stated.requirement)
   if not can_all_hold(requirements) {
-    return if expect_conflict(heading, rows, statements) {
+    return if expect_conflict("No. These requirements", heading, rows, statements) {
       :conflict_of_times
     } else {
       :conflict_of_gaps
     }
   }
 
-  expect_windows(heading, rows, requirements)
+  expect heading == "Yes, we can still make it."
+  expect_windows(rows, requirements)
   :windows
 }
 
@@ -201,4 +207,127 @@ test "thousands of printed answers are right, and each kind is common" {
   set_time_limit(120s)
   answers = List.filled_by(3000, seed => expect_right_answer(seed))
   for kind in Answer.all { expect answers.count(answer => answer == kind) > 500 }
+}
+
+// The rest adds allowances to those orders, and checks what's printed after a "No".
+data Leeway { name: Text, is_lower: Bool, direction: Text, minutes: Int }
+
+fn Draft.allow_at_random(edit self, edit rng: random.Rng) -> List<Leeway> {
+  var leeways = List<Leeway>()
+  for name, stated in @in_force {
+    rule = stated.requirement
+    (down, up) = if rule.from is :midnight { ("earlier", "later") } else { ("shorter", "longer") }
+    for (is_lower, limit, direction) in [(true, rule.least, down), (false, rule.most, up)] {
+      if limit is none or rng.chance(0.4) { continue }
+      leeways.push(Leeway { name, is_lower, direction, minutes: rng.below(500) })
+    }
+  }
+
+  rng.shuffle(edit leeways)
+  for it in leeways {
+    @lines.push("allow {it.name} {span(it.minutes)} {it.direction}")
+  }
+
+  leeways
+}
+
+fn restated(name: Str, rule: Requirement) -> Statement {
+  is_time = rule.from is :midnight
+  low = rule.least.map(limit => if is_time { clock(limit) } else { span(limit) }) else ""
+  high = rule.most.map(limit => if is_time { clock(limit) } else { span(limit) }) else ""
+  (as_time, as_gap) = match (rule.least, rule.most) {
+    (none, _) => ("by {high}", "by {high}")
+    (_, none) => ("from {low}", "at least {low}")
+    _ if low == high => ("at {low}", "exactly {low}")
+    else => ("from {low} to {high}", "{low} to {high}")
+  }
+
+  limits = if is_time { as_time } else { "{as_gap} after {label(rule.from)}" }
+  Statement { requirement: rule, words: "{name}: {label(rule.to)} {limits}" }
+}
+
+fn Draft.after_using(self, leeways: [Leeway]) -> Map<Text, Requirement> {
+  var rules = Map.of_pairs(@in_force.map((name, stated) => (Text(name), stated.requirement)))
+  for leeway in leeways {
+    edit rule = rules.get(leeway.name) else panic("it's in force")
+    if leeway.is_lower {
+      if rule.least is some(least) { rule.least = max(least - leeway.minutes, 0) }
+    } else if rule.most is some(most) {
+      rule.most = most + leeway.minutes
+    }
+  }
+
+  rules
+}
+
+// Finds each amount by halving, from the last to the first.
+fn expect_plan(rows: [List<Text>], windows: [List<Text>], draft: Draft, allowed: [Leeway]) {
+  var plan = copy allowed
+  for at in reverse 0..plan.size {
+    var too_little = -1, enough = plan[at].minutes
+    while too_little + 1 < enough {
+      middle = (too_little + enough) / 2
+      plan[at].minutes = middle
+      if can_all_hold(draft.after_using(plan).values()) {
+        enough = middle
+      } else {
+        too_little = middle
+      }
+    }
+
+    plan[at].minutes = enough
+  }
+
+  var rules = draft.after_using([]), expected = List<List<Text>>()
+  for used in plan.filter(leeway => leeway.minutes > 0) {
+    edit rule = rules.get(used.name) else panic("it's in force")
+    wider = draft.after_using([used]).get(used.name) else panic("it's in force")
+    limit = if used.is_lower { wider.least } else { wider.most }
+    rule = if rule.least == rule.most {
+      Requirement { ..wider, least: limit, most: limit }
+    } else {
+      wider
+    }
+
+    amount = "{span(used.minutes)} {used.direction}"
+    expected.push(["line {rule.line}", restated(used.name, rule).words, amount])
+  }
+
+  expect rows == expected and can_all_hold(rules.values())
+  expect_windows(windows, rules.values())
+}
+
+// Returns whether there was a plan, or none if the order didn't call for one.
+fn expect_right_remedy(seed: Int) -> Bool? {
+  var rng = random.new(seed)
+  var draft = random_draft(edit rng)
+  allowed = draft.allow_at_random(edit rng)
+  if allowed.is_empty() or can_all_hold(draft.after_using([]).values()) { return none }
+
+  order = parser.parse(draft.lines.join("\n"))
+  printed = remedy_text(Remedy.of(order) else panic("every allowance applies"), order.steps)
+  parts = printed.split_text("\n\n").list()
+  tables = parts[1..].map(part => part.lines().map(row => cells(row)))
+  widest = draft.after_using(allowed)
+  if can_all_hold(widest.values()) {
+    expect parts[0] == "We can make it if these give:" and tables.size == 2
+    expect_plan(tables[0], tables[1], draft, allowed)
+    return true
+  }
+
+  expect tables.size == 1
+  subject = "Even with every allowance used in full, these"
+  _ = expect_conflict(
+    subject,
+    parts[0],
+    tables[0],
+    widest.map((name, rule) => restated(name, rule)),
+  )
+  false
+}
+
+test "thousands of printed plans and remaining conflicts follow from the order's text" {
+  set_time_limit(120s)
+  answers = List.filled_by(3000, seed => expect_right_remedy(seed))
+  for has_plan in [true, false] { expect answers.count(answer => answer == has_plan) > 500 }
 }
