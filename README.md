@@ -1,6 +1,6 @@
 # Can We Still Make It
 
-Picking, packing, chilled storage and trucking run on separate systems, and each knows only its own hours and the permitted gaps to its neighbors. This command simulates them telling each other the earliest and latest times that are still possible, over a network that loses, reorders and repeats messages. It prints a workable window for every step, or a chain of requirements that can't all hold.
+Picking, packing, chilled storage and trucking run on separate systems, and each knows only its own hours and the permitted gaps to its neighbors. This command simulates them telling each other the earliest and latest times that are still possible, over a network that loses, reorders and repeats messages. It prints a workable window for every step, or a chain of requirements that can't all hold. If it's told what may give, it follows a "No" with the least that has to.
 
 ## Running it
 
@@ -34,7 +34,7 @@ Any minute of a window can be made to work, though choosing one may narrow the o
     $ tmp/main examples/later-truck.order --trace --seed 3 --delay 2 | grep outdated
     tick 5    outdated   pack -> truck: #2, round 1, conflict of lines [1, 3, 4]
 
-The exit code is 0 for windows, 1 for a conflict, 2 for a bad order or option, and 3 if the answer couldn't be written. If its reader goes away, as with `| head`, it's 141.
+The exit code is 0 for windows, 1 for a conflict, even if a plan follows it, 2 for a bad order or option, and 3 if the answer couldn't be written. If its reader goes away, as with `| head`, it's 141.
 
 ## Writing an order
 
@@ -48,8 +48,49 @@ The exit code is 0 for windows, 1 for a conflict, 2 for a bad order or option, a
 | `tick 5 change promise: deliver by 14:00` | Replaces a requirement during the run. `change step pack 08:00 to 12:00` replaces a step's hours. |
 | `tick 8 add recall: pick from 09:00` | Adds one. |
 | `tick 9 withdraw promise` | Withdraws one. |
+| `allow promise 6h later` | Says what may give after a "No", and how far. |
 
 `06:00+1` is on the next day, and `#` starts a comment. Changes come last, in order. A tick is the network's unit of time, and has nothing to do with the schedule's minutes.
+
+## Saying what may give
+
+Put the truck back to 16:00, and mending one conflict only shows the next. List what may give, with the most willing first, and you get the whole plan:
+
+    $ cat examples/groceries.order - <<END | tmp/main
+    allow promise 6h later
+    allow pack hours 2h later
+    allow pick hours 3h later
+    allow cooling 1h longer
+    tick 5 change departure: truck at 16:00
+    END
+    No. These requirements can't all hold, and miss by 4h30m.
+
+    line 21  departure: truck at 16:00                    so truck is no earlier than 16:00
+    line 12  driving: deliver 1h30m to 2h30m after truck  so deliver is no earlier than 17:30
+    line 16  promise: deliver by 13:00                    but deliver is due by 13:00
+
+    Settled in round 2 at tick 46. Messages: 55 delivered, 16 lost.
+
+    We can make it if these give:
+
+    line 16  promise: deliver by 17:30             4h30m later
+    line 3   pack hours: pack from 07:00 to 12:50  50m later
+    line 2   pick hours: pick from 06:00 to 12:30  2h30m later
+
+    step     earliest  latest  slack
+    pick     12:30     12:30   0m
+    pack     12:50     12:50   0m
+    chill    13:00     13:10   10m
+    truck    16:00     16:00   0m
+    deliver  17:30     17:30   0m
+
+The plan uses the least that it can of the last allowance, then of the one before it, and so on, so here the cooling doesn't give at all. Each row has the line that last set a requirement, its new numbers and the amount used. One whose two ends were equal, as with `at` or `exactly`, moves whole.
+
+- For times and hours, `earlier` moves the start and `later` the end. For gaps, `shorter` moves the lower limit and `longer` the upper. An end stops at `00:00` on the first day, at `0m`, and at a billion minutes.
+- An `allow` line may stand anywhere that its requirement is in force, even among the changes, and starts no round. The requirement has to have that end, and no other allowance in that direction.
+- An allowance outlasts a `change`, and counts from the final numbers. It doesn't apply if the final requirement has no such end. A `withdraw` ends it for good.
+
+If there's no plan, you're told "Even with every allowance used in full, these can't all hold", and shown one remaining conflict, with each requirement widened as far as it's allowed. After a "Yes", or if no allowance applies, nothing is added.
 
 ## How it works
 
@@ -60,6 +101,8 @@ Each node follows the rules in [src/node.stet](src/node.stet):
 - When one of its own requirements changes, it starts the next round, and the others join when they hear of it. A node that enters a round forgets every bound and conflict, and ignores reports from earlier rounds.
 
 The simulator stops when all the changes have happened and every node's latest report has been acknowledged.
+
+To find a plan, [src/plan.stet](src/plan.stet) uses every allowance in full, and then cuts each one back, last first. For each it asks fresh nodes at most two questions, however large the allowance is. Those nodes follow the same rules, but lose no message, and aren't traced.
 
 ## What's proved
 
@@ -73,10 +116,14 @@ These hold for any order and any changes, whichever messages are lost, repeated 
 - **When the nodes go quiet, they've finished.** Unless a report is from an earlier round, a node takes in all that it and the node's own requirements imply, and hearing it again changes nothing. Once every latest report is acknowledged, all the nodes are in the same round. Either none has anything left to tighten, or every one knows of a conflict.
 - **A conflict is one loop, with nothing to spare.** Each requirement starts where the one before it ends, and no step is visited twice. Leave out any one, and the others that are listed can all hold. The order may still have another conflict, which may miss by more.
 - **A conflict's numbers add up.** Each "no earlier than" follows from its own line and those above it, and "due by" from the last line alone. The last two are about the same step, and "miss by" is the difference between them.
+- **A plan works.** With the numbers in its rows the order is workable, its windows hold just the minutes that belong to a workable schedule, and nothing gives more than it's allowed.
+- **A plan is the least.** Any other plan uses more of the last allowance on which the two differ. The network's options play no part in it.
+- **We're told that there's no plan only when there's none.** The remaining conflict is real, is one loop and adds up, as above, for the widened numbers.
 
-Those proofs start from the order as it was read, and stop at the answer's numbers, before they're put into words. They say nothing of a run that panics or never ends. Of the reading, just two things are proved:
+Those proofs start from the order as it was read, and stop at the answer's numbers, before they're put into words. They say nothing of a run that panics or never ends. Of the reading, just three things are proved:
 
 - An order has steps, and names no step that it doesn't have.
+- No requirement has two allowances in the same direction.
 - The requirement that's made from a gap's words, `B ... after A`, never lets B come before A, unless it's worded with `by`. Splitting a line into those words, and putting that requirement in the order, are only tested.
 
 **Checked on every run:** every step has hours, a gap joins two different steps, and no range ends before it starts. The parser refuses an order that breaks these, and the program would panic if one got past it.
@@ -85,8 +132,11 @@ Those proofs start from the order as it was read, and stop at the answer's numbe
 
 - That the nodes do settle, without a panic. The tests run them over the simulated network, and over hostile ones that starve a node or hold messages back through several rounds. They compare thousands of verdicts with trying every schedule, and with a central solver.
 - Reading the order, wording the answer, the trace and the exit codes. For thousands of random orders, a test works out each printed time, slack and "miss by" again from what the order said. Another writes gaps back into an order as they're shown, and gets the same limits.
+- Which end each direction names, that a `withdraw` ends an allowance, and that a plan is printed only after a "No". Thousands of plans are also compared with trying every plan, and their printed rows with what the order said.
 - That the simulator loses, delays, reorders and repeats messages as it's asked to, and makes each change at its tick.
 
 The owner has decided that tests are enough for settling, reading and wording.
 
 An order of 1,000 steps in a line takes under a second on the default network. Every bound carries its whole chain, so 4,000 take about 16 s and 800 MB. Other networks can be much slower: the 1,000 take about 12 s with `--loss 0 --delay 1`, and minutes with `--loss 0 --repeat 99`.
+
+A plan for 200 steps in a line with 50 allowances takes about 0.1 s, or up to about 2 s if the steps aren't listed in the line's order. For 4,000 steps in order, it takes about 40 s.
