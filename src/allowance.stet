@@ -108,6 +108,9 @@ fn Give.moves(self, end: End, requirement: Requirement) -> Bool {
 }
 
 fn Give.new_limit(self) -> Minutes? {
+  // Nothing can be made to come before the step that it's after, or before the first day.
+  claim if @requirement.least is some(least) and least >= 0 { result is some(limit) and limit >= 0 }
+
   match @direction.end {
     :lower => (try @requirement.least) - @minutes
     :upper => (try @requirement.most) + @minutes
