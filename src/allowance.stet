@@ -95,6 +95,27 @@ pub fn Allowance.in_full(self, requirements: [Requirement]) -> Give? {
   Give { requirement, direction: @direction, minutes }
 }
 
+pub fn all_in_full(allowances: [Allowance], requirements: [Requirement]) -> List<Give> {
+  proved require allows_no_end_twice(allowances)
+  claim result == allowances.filter_map(allowance => allowance.in_full(requirements))
+  claim are_ends_of(result, requirements)
+
+  var gives = List<Give>()
+  for at, allowance in allowances {
+    // No allowance that's still to come is for an end that already gives.
+    invariant every give in gives {
+      every later in at..allowances.size {
+        give.requirement.name != allowances[later].name
+          or give.direction != allowances[later].direction
+      }
+    }
+
+    if allowance.in_full(requirements) is some(give) { gives.push(give) }
+  }
+
+  gives
+}
+
 pub fn Give.side(self) -> Link {
   claim every schedule: [Int] {
     result.minutes - result.span_in(schedule) == @overrun(schedule)

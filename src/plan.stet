@@ -1,5 +1,5 @@
 // After a "No": the least that has to give for the whole order to be workable.
-import ./allowance { Give, allows_no_end_twice, are_ends_of, widened, works_if }
+import ./allowance { Give, all_in_full, allows_no_end_twice, are_ends_of, widened, works_if }
 import ./order { Order }
 import ./requirement { Requirement, is_workable }
 import ./trial { closest_schedule, settle, windows_of }
@@ -70,7 +70,7 @@ pub fn Remedy.of(order: Order) -> Remedy? {
 
   if order.allowances.is_empty() { return none }
   requirements = order.final_requirements()
-  allowed = order.allowances.filter_map(allowance => allowance.in_full(requirements))
+  allowed = all_in_full(order.allowances, requirements)
   if allowed.is_empty() { return none }
 
   search(requirements, allowed, order.steps.size)
@@ -116,7 +116,6 @@ fn least_plan(requirements: [Requirement], allowed: [Give], step_count: Size) ->
     invariant every waiting in 0..at { plan[waiting] == allowed[waiting] }
     invariant every done in at..plan.size { is_needed(done, plan, requirements, allowed) }
 
-    spec before = plan
     side = plan[at].side()
     schedule = closest_schedule(side, widened(requirements, plan), step_count)
     plan[at].minutes = side.missed_by(schedule)
