@@ -170,7 +170,7 @@ proof fn moving_whole_loses_nothing(
     prove every at, give in plan {
       if give.minutes > 0 { give.overrun(schedule) == give.minutes }
     } by {
-      prove is_needed(at, plan, requirements, allowed)
+      prove is_needed(at, plan, requirements, allowed)  // Or else less would have done.
     }
   }
 

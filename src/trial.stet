@@ -70,7 +70,6 @@ pub fn closest_schedule(link: Link, requirements: [Requirement], step_count: Siz
   } by {
     spec delay = windows.latest[step] - (schedule.get(step) else 0)
     spec later = put_off(schedule, delay, windows.latest)
-    putting_off_works(schedule, delay, windows.latest, requirements)
     prove is_workable(later, narrowed)
   }
 
@@ -80,15 +79,4 @@ pub fn closest_schedule(link: Link, requirements: [Requirement], step_count: Siz
 // Each step stops at its latest time.
 spec fn put_off(schedule: [Int], delay: Int, latest: [Int]) -> [Int] {
   range_list(0, latest.size).map(step => min((schedule.get(step) else 0) + delay, latest[step]))
-}
-
-proof fn putting_off_works(
-  schedule: [Int],
-  delay: Int,
-  latest: [Int],
-  requirements: [Requirement],
-) {
-  require every requirement in requirements { requirement.is_among(latest.size) }
-  require is_workable(schedule, requirements), is_workable(latest, requirements), delay >= 0
-  claim is_workable(put_off(schedule, delay, latest), requirements)
 }
