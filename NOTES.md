@@ -1,7 +1,7 @@
 # Notes
 
 ## Open questions
-None.
+- **What should happen when a block carries an `at` or an `exactly` too far?** Say `truck at 12:00` has to be 10m earlier, in blocks of 30m, and the truck's hours start at 11:45. Moved whole, to `at 11:30`, the plan wouldn't work (rule 8), yet there's no remaining conflict to show (rule 2). So in just that case only the allowed end moves: the row says `from 11:30 to 12:00`, and the truck's window is 11:45 to 11:50. If such a truck can only leave on a block, we'd have to look for a plan that uses more of the other allowances. That needs new words for when there's none, and can't be promised in ten seconds, since `exactly` gaps make it a subset-sum problem.
 
 ## Rules that must always hold
 1. Tightening never removes a minute that belongs to a workable schedule.
@@ -12,8 +12,10 @@ None.
 6. We're never told that we can make it, or offered a minute, on a schedule that puts B before A while `B at most D after A` is in force.
 7. A conflict shows each gap in words that, written back into an order, mean the same limits.
 8. A plan works: with its printed numbers the order is workable, at every minute of its windows, and nothing has given more than it's allowed.
-9. A plan uses the least of the last allowance, then the least of the one before it, and so on, whatever the network does.
+9. Among plans that use whole blocks, a plan uses the least of the last allowance, then the least of the one before it, and so on, whatever the network does.
 10. We're told that there's no plan only when there's none.
+11. An allowance that comes in blocks is only ever used in whole blocks.
+12. Blocks change nothing in the answer to an order that has none, or only blocks of `1m`.
 
 ## Other rules
 - Both ends of every range are included.
@@ -30,7 +32,8 @@ None.
 - A line ends with LF or CR LF. A comment with text after any other line break, such as a bare CR, is a mistake in the order.
 - A time or a duration can be up to a billion minutes, and a tick up to 2^56. Loss stops at 99%, since nothing would settle at 100%, and the average delay at 100 ticks.
 - A delivered message may leave a copy on the network, which can be lost, late or repeated in its turn. Repeats stop at 99%, since no message would ever leave at 100%.
-- An allowance is a duration like any other, so one of over a billion minutes is a mistake in the order.
-- An allowance applies even if its end can't move, as with `0m`, or `shorter` on an `at most` gap, whose lower limit is `0m`. So a "No" is then still followed by a plan or a remaining conflict.
+- An allowance or a block is a duration like any other, so one of over a billion minutes is a mistake in the order.
+- An allowance applies even if its end can't move, as with `0m`, a block that there's no room for, or `shorter` on an `at most` gap, whose lower limit is `0m`. So a "No" is then still followed by a plan or a remaining conflict.
 - A time has no `shorter` or `longer` end, and a gap has no `earlier` or `later` one. So if a `change` turns one into the other, its old allowances don't apply, unless another turns it back.
+- If several `at` or `exactly` requirements could each move whole by their blocks, but not together, those whose allowances are listed first do.
 - A plan is worked out after the run, with no message lost or late. None of that is traced or counted, and the network's options don't decide which remaining conflict is shown.
