@@ -10,8 +10,13 @@ pub table Direction | end: End | is_for_gaps: Bool {
   longer            | :upper   | true
 }
 
-// An `allow` line: one end of the requirement called `name` may move outward by up to `minutes`.
-pub data Allowance { name: Text, direction: Direction, minutes: Minutes } where minutes >= 0
+// The minutes in each of an allowance's blocks.
+pub type Block = Int where 1 <= it <= max_minutes
+
+// An `allow` line: one end of the requirement called `name` may move outward by up to `minutes`,
+// a block at a time.
+pub data Allowance { name: Text, direction: Direction, minutes: Minutes, block: Block = 1 }
+  where minutes >= 0 and minutes % block == 0
 
 // The side of the requirement that would move this way, if it has one.
 pub fn Direction.side_of(self, requirement: Requirement) -> Link? {
@@ -23,7 +28,7 @@ pub fn Direction.side_of(self, requirement: Requirement) -> Link? {
 }
 
 // One end of a requirement, moved outward by `minutes`.
-pub data Give { requirement: Requirement, direction: Direction, minutes: Minutes }
+pub data Give { requirement: Requirement, direction: Direction, minutes: Minutes, block: Block = 1 }
   where direction.side_of(requirement) is not none
     and 0 <= minutes <= room_at(direction.end, requirement)
 
@@ -75,13 +80,15 @@ pub fn Allowance.in_full(self, requirements: [Requirement]) -> Give? {
     requirements.has(give.requirement)
       and give.requirement.name == @name
       and give.direction == @direction
+      and give.block == @block
       and give.minutes <= @minutes
+      and give.minutes % @block == 0
   }
 
-  // It gives less only where the end has to stop.
+  // It gives less only where one more block would take the end past where it has to stop.
   claim if result is some(give) and give.minutes < @minutes {
     give.new_limit() is some(limit)
-      and if @direction.end is :lower { limit <= 0 } else { limit == 1_000_000_000 }
+      and if @direction.end is :lower { limit - @block < 0 } else { limit + @block > 1_000_000_000 }
   }
 
   claim if requirements.first_where(known => known.name == @name) is some(named) {
@@ -91,8 +98,9 @@ pub fn Allowance.in_full(self, requirements: [Requirement]) -> Give? {
   requirement = try requirements.first_where(known => known.name == @name)
   if @direction.side_of(requirement) is none { return none }
 
-  minutes = min(@minutes, room_at(@direction.end, requirement))
-  Give { requirement, direction: @direction, minutes }
+  room = room_at(@direction.end, requirement)
+  minutes = min(@minutes, room - room % @block)
+  Give { requirement, direction: @direction, minutes, block: @block }
 }
 
 pub fn all_in_full(allowances: [Allowance], requirements: [Requirement]) -> List<Give> {

@@ -24,6 +24,19 @@ test "an end stops at 00:00, at 0m and at a billion minutes" {
   expect widened_by(gap(1, 0, 1, each(0, 60), 90), everything) == gap(1, 0, 1, 0, 1_000_000_000)
 }
 
+test "a block that would take an end past its stop isn't used" {
+  (requirement, direction, usable) = each(
+    (hours(1, 0, 60, 90), Direction.earlier, 60),
+    (hours(1, 0, 59, 90), Direction.earlier, 30),
+    (gap(1, 0, 1, 29, 90), Direction.shorter, 0),
+    (gap(1, 0, 1, 0, 7), Direction.longer, 90),
+    (gap(1, 0, 1, 0, 999_999_940), Direction.longer, 60),
+    (hours(1, 0, 0, 999_999_941), Direction.later, 30),
+  )
+  allowance = Allowance { name: "r1", direction, minutes: 90, block: 30 }
+  expect allowance.in_full([requirement]) is some(give) and give.minutes == usable
+}
+
 test "an allowance doesn't apply to a requirement with no such end" {
   allowance = Allowance { name: "r1", direction: :later, minutes: 5 }
   expect allowance.in_full([each(hours(1, 0, 60, none), gap(1, 0, 1, 0, 60))]) is none
