@@ -27,8 +27,15 @@ pub fn Direction.side_of(self, requirement: Requirement) -> Link? {
   }
 }
 
-// One end of a requirement, moved outward by `minutes`.
-pub data Give { requirement: Requirement, direction: Direction, minutes: Minutes, block: Block = 1 }
+// One end of a requirement, moved outward by `minutes`. If the other end was equal to it, that
+// follows, unless the give `stretches` the requirement into a range.
+pub data Give {
+  requirement: Requirement,
+  direction: Direction,
+  minutes: Minutes,
+  block: Block = 1,
+  stretches: Bool = false,
+}
   where direction.side_of(requirement) is not none
     and 0 <= minutes <= room_at(direction.end, requirement)
 
@@ -146,7 +153,12 @@ fn Give.new_limit(self) -> Minutes? {
   }
 }
 
-// The requirement as a plan states it. If its two ends were equal, it moves whole.
+// Moved whole, its requirement could land beyond every minute that works.
+pub fn Give.can_overshoot(self) -> Bool {
+  @block > 1 and @minutes > 0 and @requirement.least == @requirement.most
+}
+
+// The requirement as a plan states it.
 pub fn Give.amended(self) -> Requirement {
   // It lets a schedule go this far past this end, and no further, and past no other.
   claim every schedule: [Int] {
@@ -160,7 +172,7 @@ pub fn Give.amended(self) -> Requirement {
   }
 
   limit = @new_limit()
-  if @requirement.least == @requirement.most {
+  if @requirement.least == @requirement.most and not @stretches {
     return Requirement { ..@requirement, least: limit, most: limit }
   }
 

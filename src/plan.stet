@@ -90,8 +90,8 @@ fn search(requirements: [Requirement], allowed: [Give], step_count: Size) -> Rem
     return :no_plan(reasons)
   }
 
-  plan = least_plan(requirements, allowed, step_count)
-  windows = windows_of(widened(requirements, plan), step_count)
+  var plan = least_plan(requirements, allowed, step_count)
+  windows = windows_of(move_whole_or_stretch(edit plan, requirements, step_count), step_count)
   proof needed_is_least(plan, requirements, allowed)
   prove every schedule: [Int] {
     is_workable(schedule, as_printed(plan, requirements)) == works_if(plan, schedule, requirements)
@@ -118,12 +118,32 @@ fn least_plan(requirements: [Requirement], allowed: [Give], step_count: Size) ->
 
     side = plan[at].side()
     schedule = closest_schedule(side, widened(requirements, plan), step_count)
-    plan[at].minutes = side.missed_by(schedule)
+    plan[at].minutes = side.missed_by(schedule).round_up(plan[at].block)
     prove works_if(plan, schedule, requirements)
     prove is_needed(at, plan, requirements, allowed)
   }
 
   plan
+}
+
+// A block may carry an `at` or an `exactly` so far that the order isn't workable, and then it has
+// to stretch instead. Returns what the plan then requires.
+fn move_whole_or_stretch(
+  edit plan: List<Give>,
+  requirements: [Requirement],
+  step_count: Size,
+) -> List<Requirement> {
+  var required = widened(requirements, plan)
+  for at in 0..plan.size {
+    if not plan[at].can_overshoot() { continue }
+    moved = required + [plan[at].amended()]
+    match settle(moved, step_count) {
+      :workable(_) => required = moved
+      :conflict(_) => plan[at].stretches = true
+    }
+  }
+
+  required
 }
 
 // No schedule can do with less of this give, unless it takes more of a later one.

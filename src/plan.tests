@@ -6,7 +6,7 @@ import ./solver { has_negative_loop, longest_gaps }
 const step_count = 4
 
 // Its numbers are small, so ties, equal ends and ends that stop at 0 are all common.
-fn random_order(edit rng: random.Rng) -> Order {
+fn random_order(edit rng: random.Rng, largest_block: Int) -> Order {
   var order = Order { steps: List.filled_by(step_count, step => "s{step}") }
   for line in 0..step_count + 1 + rng.below(3) {
     from = rng.below(step_count)
@@ -26,6 +26,11 @@ fn random_order(edit rng: random.Rng) -> Order {
 
   rng.shuffle(edit order.allowances)
   order.allowances.truncate(7)
+  for edit allowance in order.allowances {
+    block = 1 + rng.below(largest_block)
+    allowance = Allowance { ..allowance, minutes: allowance.minutes.round_up(block), block }
+  }
+
   order
 }
 
@@ -59,14 +64,14 @@ fn first_workable_plan(order: Order) -> List<Int>? {
       wheel += 1
     }
 
-    amounts[wheel] += 1
+    amounts[wheel] += order.allowances[wheel].block
   }
 }
 
-// Returns how many allowances were used, or none if there was no plan.
-fn expect_best_plan(seed: Int) -> Int? {
+// Returns the gives that were used, or none if there was no plan.
+fn expect_best_plan(seed: Int, largest_block: Int) -> List<Give>? {
   var rng = random.new(seed)
-  order = random_order(edit rng)
+  order = random_order(edit rng, largest_block)
   remedy = Remedy.of(order) else panic("every allowance applies")
   :plan(gives, windows) = remedy else {
     expect first_workable_plan(order) is none
@@ -83,14 +88,36 @@ fn expect_best_plan(seed: Int) -> Int? {
   expect not has_negative_loop(most)
   expect windows.latest == most[step_count][..step_count]
   expect windows.earliest == most[..step_count].map(row => -row[step_count])
-  used.size
+
+  // Equal ends part only where a block would carry the requirement too far.
+  for give in used {
+    row = amended[give.requirement.line]
+    if give.requirement.least != give.requirement.most or row.least == row.most { continue }
+    limit = if give.direction is :earlier | :shorter { row.least } else { row.most }
+    moved_whole = Requirement { ..row, least: limit, most: limit }
+    expect give.block > 1 and has_negative_loop(longest_gaps(amended + [moved_whole], step_count))
+  }
+
+  used
 }
 
-test "the plan is the one that trying every plan finds" (seed: u32) { _ = expect_best_plan(seed) }
+test "the plan is the one that trying every plan finds" (seed: u32) {
+  for largest_block in [1, 4] { _ = expect_best_plan(seed, largest_block) }
+}
 
 test "thousands of plans are the best, and many use several allowances" {
   set_time_limit(120s)
-  counts = List.filled_by(3000, seed => expect_best_plan(seed))
+  counts = List.filled_by(3000, seed => expect_best_plan(seed, 1)?.size)
   expect counts.count(used => used is none) > 500
   expect counts.count(used => (used else 0) > 1) > 300
+}
+
+test "thousands of plans in blocks are the best, and work even if a block overshoots" {
+  set_time_limit(120s)
+  plans = List.filled_by(3000, seed => expect_best_plan(seed, 4))
+  expect plans.count(used => used is none) > 500
+  at_risk = plans.flat_map(used => used else []).filter(give => give.can_overshoot())
+  for stretches in [true, false] {
+    expect at_risk.count(give => give.stretches == stretches) > 50
+  }
 }
