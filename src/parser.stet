@@ -1,5 +1,5 @@
 // Reads an order from its text, which README.md describes.
-import ./allowance { Allowance, Direction, allows_no_end_twice }
+import ./allowance { Allowance, Block, Direction, allows_no_end_twice }
 import ./notation
 import ./order { Change, Order }
 import ./requirement { Minutes, Point, Requirement, time_of }
@@ -20,6 +20,8 @@ pub type Problem =
   | not_in_force(Text)
   | no_such_end(Text, Direction)
   | already_allowed(Text, Direction)
+  | empty_block
+  | not_whole_blocks
   | backward_times
   | backward_gap
   | gap_to_itself
@@ -49,6 +51,8 @@ fn Problem.message(self) -> Text {
     :not_in_force(name) => "no requirement called '{name}' is in force"
     :no_such_end(name, direction) => "'{name}' has no end that can be made {direction.name}"
     :already_allowed(name, direction) => "'{name}' is already allowed to be {direction.name}"
+    :empty_block => "a block has to be at least 1m"
+    :not_whole_blocks => "the allowance isn't a whole number of blocks"
     :backward_times => "the second time is before the first; for the next day, add +1 to it"
     :backward_gap => "the second duration is shorter than the first"
     :gap_to_itself => "a gap needs two different steps"
@@ -87,7 +91,9 @@ fn Parser.read_line(edit self, line: Str) {
   match words {
     [] => {}
     ["tick", ..] => @read_change(words[1..])
-    ["allow", ..] => @read_allowance(words[1..])
+    ["allow", .., "in", "blocks", "of", block] =>
+      @read_allowance(words[1..words.size - 4], read_block(block))
+    ["allow", ..] => @read_allowance(words[1..], 1)
     else => {
       if not @order.changes.is_empty() { fail Problem.out_of_order }
       if words is ["step", name, ..] { @order.steps.push(read_name(name)) }
@@ -135,7 +141,7 @@ fn Parser.read_change(edit self, words: [Str]) {
   }
 }
 
-fn Parser.read_allowance(edit self, words: [Str]) {
+fn Parser.read_allowance(edit self, words: [Str], block: Block) {
   name: Text = match words {
     [label, _, _] => label
     [step, "hours", _, _] => hours_name(step)
@@ -144,13 +150,14 @@ fn Parser.read_allowance(edit self, words: [Str]) {
 
   direction = Direction.from_name(words[words.size - 1]) else fail Problem.not_an_allowance
   minutes = read_duration(words[words.size - 2])
+  if minutes % block != 0 { fail Problem.not_whole_blocks }
   requirement = @in_force.get(name) else fail Problem.not_in_force(name)
   if direction.side_of(requirement) is none { fail Problem.no_such_end(name, direction) }
   if @order.allowances.any(other => other.name == name and other.direction == direction) {
     fail Problem.already_allowed(name, direction)
   }
 
-  @order.allowances.push(Allowance { name, direction, minutes })
+  @order.allowances.push(Allowance { name, direction, minutes, block })
 }
 
 // `withdraw` takes one word, so the space in this name keeps a step from losing its hours.
@@ -231,6 +238,8 @@ fn read_time(word: Str) -> Minutes { notation.parse_time(word) else fail Problem
 fn read_duration(word: Str) -> Minutes {
   notation.parse_duration(word) else fail Problem.bad_duration(word)
 }
+
+fn read_block(word: Str) -> Block { Block.of(read_duration(word)) else fail Problem.empty_block }
 
 // Names are printed as they are, so they mustn't be able to drive a terminal.
 fn read_name(word: Str) -> Text {

@@ -152,6 +152,20 @@ test "an allowance may stand wherever its requirement is in force" {
   expect parse(two_steps + lines).changes.size == 2
 }
 
+test "any allowance may end with the size of its blocks" {
+  lines = """
+    allow pick hours 2h later in blocks of 30m
+    in: pack at most 1h after pick
+    allow in 0m shorter in blocks of 1000000000m
+    allow in 90m longer in blocks of 1h30m  # all or nothing
+    allow pack hours 7m earlier
+    """
+  expect allowances_in(lines)
+    == ["pick hours 120 later", "in 0 shorter", "in 90 longer", "pack hours 7 earlier"]
+  expect parse(two_steps + lines).allowances.map(it => it.block) == [30, 1_000_000_000, 90, 1]
+  expect parse("{two_steps}{lines} in blocks of 1m") == parse(two_steps + lines)
+}
+
 test "a withdrawal ends that name's allowances for good" {
   lines = """
     pick: pack at 23:00
@@ -197,6 +211,17 @@ test "a mistake in an allowance is refused, with its line" {
     ("tick 1 allow due 5m later", Problem.not_a_change),
     ("allow due -5m later", Problem.bad_duration("-5m")),
     ("allow due 1000000001m later", Problem.bad_duration("1000000001m")),
+    ("allow due 50m later in blocks of 15m", Problem.not_whole_blocks),
+    ("allow due 5m later in blocks of 10m", Problem.not_whole_blocks),
+    ("allow due 0m later in blocks of 0m", Problem.empty_block),
+    ("allow due 5m later in blocks of 5", Problem.bad_duration("5")),
+    ("allow due 5m later in blocks of -5m", Problem.bad_duration("-5m")),
+    ("allow due 0m later in blocks of 1000000001m", Problem.bad_duration("1000000001m")),
+    ("allow due 5m later in blocks of", Problem.not_an_allowance),
+    ("allow due 5m later in blocks 5m", Problem.not_an_allowance),
+    ("allow due 5m in blocks of 5m later", Problem.not_an_allowance),
+    ("allow due 5m later in blocks of 5m in blocks of 5m", Problem.not_an_allowance),
+    ("allow in blocks of 5m", Problem.not_an_allowance),
     ("allow pick 5m later", Problem.not_in_force("pick")),
     ("allow load hours 5m later", Problem.not_in_force("load hours")),
     ("tick 1 withdraw due\nallow due 5m later", Problem.not_in_force("due")),
