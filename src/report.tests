@@ -210,22 +210,27 @@ test "thousands of printed answers are right, and each kind is common" {
 }
 
 // The rest adds allowances to those orders, and checks what's printed after a "No".
-data Leeway { name: Text, is_lower: Bool, direction: Text, minutes: Int }
+data Leeway { name: Text, is_lower: Bool, direction: Text, blocks: Int, block_size: Int }
 
-fn Draft.allow_at_random(edit self, edit rng: random.Rng) -> List<Leeway> {
+fn Leeway.minutes(self) -> Int { @blocks * @block_size }
+
+fn Draft.allow_at_random(edit self, edit rng: random.Rng, has_blocks: Bool) -> List<Leeway> {
   var leeways = List<Leeway>()
   for name, stated in @in_force {
     rule = stated.requirement
     (down, up) = if rule.from is :midnight { ("earlier", "later") } else { ("shorter", "longer") }
     for (is_lower, limit, direction) in [(true, rule.least, down), (false, rule.most, up)] {
       if limit is none or rng.chance(0.4) { continue }
-      leeways.push(Leeway { name, is_lower, direction, minutes: rng.below(500) })
+      block_size = if has_blocks and rng.chance(0.7) { 1 + rng.below(300) } else { 1 }
+      blocks = rng.below(500).ceil_div(block_size)
+      leeways.push(Leeway { name, is_lower, direction, blocks, block_size })
     }
   }
 
   rng.shuffle(edit leeways)
   for it in leeways {
-    @lines.push("allow {it.name} {span(it.minutes)} {it.direction}")
+    ending = if it.block_size > 1 { " in blocks of {span(it.block_size)}" } else { "" }
+    @lines.push("allow {it.name} {span(it.minutes())} {it.direction}{ending}")
   }
 
   leeways
@@ -251,9 +256,11 @@ fn Draft.after_using(self, leeways: [Leeway]) -> Map<Text, Requirement> {
   for leeway in leeways {
     edit rule = rules.get(leeway.name) else panic("it's in force")
     if leeway.is_lower {
-      if rule.least is some(least) { rule.least = max(least - leeway.minutes, 0) }
+      if rule.least is some(least) {
+        rule.least = max(least - leeway.minutes(), least % leeway.block_size)
+      }
     } else if rule.most is some(most) {
-      rule.most = most + leeway.minutes
+      rule.most = most + leeway.minutes()
     }
   }
 
@@ -264,10 +271,10 @@ fn Draft.after_using(self, leeways: [Leeway]) -> Map<Text, Requirement> {
 fn expect_plan(rows: [List<Text>], windows: [List<Text>], draft: Draft, allowed: [Leeway]) {
   var plan = copy allowed
   for at in reverse 0..plan.size {
-    var too_little = -1, enough = plan[at].minutes
+    var too_little = -1, enough = plan[at].blocks
     while too_little + 1 < enough {
       middle = (too_little + enough) / 2
-      plan[at].minutes = middle
+      plan[at].blocks = middle
       if can_all_hold(draft.after_using(plan).values()) {
         enough = middle
       } else {
@@ -275,21 +282,21 @@ fn expect_plan(rows: [List<Text>], windows: [List<Text>], draft: Draft, allowed:
       }
     }
 
-    plan[at].minutes = enough
+    plan[at].blocks = enough
   }
 
-  var rules = draft.after_using([]), expected = List<List<Text>>()
-  for used in plan.filter(leeway => leeway.minutes > 0) {
-    edit rule = rules.get(used.name) else panic("it's in force")
-    wider = draft.after_using([used]).get(used.name) else panic("it's in force")
+  var rules = draft.after_using(plan), expected = List<List<Text>>()
+  for used in plan.filter(leeway => leeway.blocks > 0) {
+    stated = draft.in_force.get(used.name)?.requirement else panic("it's in force")
+    wider = rules.get(used.name) else panic("it's in force")
     limit = if used.is_lower { wider.least } else { wider.most }
-    rule = if rule.least == rule.most {
-      Requirement { ..wider, least: limit, most: limit }
-    } else {
-      wider
-    }
+    whole = Requirement { ..wider, least: limit, most: limit }
+    moves_whole = stated.least == stated.most
+      and (used.block_size == 1 or can_all_hold(rules.values() + [whole]))
+    rule = if moves_whole { whole } else { wider }
+    rules[used.name] = rule
 
-    amount = "{span(used.minutes)} {used.direction}"
+    amount = "{span(used.minutes())} {used.direction}"
     expected.push(["line {rule.line}", restated(used.name, rule).words, amount])
   }
 
@@ -298,10 +305,10 @@ fn expect_plan(rows: [List<Text>], windows: [List<Text>], draft: Draft, allowed:
 }
 
 // Returns whether there was a plan, or none if the order didn't call for one.
-fn expect_right_remedy(seed: Int) -> Bool? {
+fn expect_right_remedy(seed: Int, has_blocks: Bool) -> Bool? {
   var rng = random.new(seed)
   var draft = random_draft(edit rng)
-  allowed = draft.allow_at_random(edit rng)
+  allowed = draft.allow_at_random(edit rng, has_blocks)
   if allowed.is_empty() or can_all_hold(draft.after_using([]).values()) { return none }
 
   order = parser.parse(draft.lines.join("\n"))
@@ -328,6 +335,7 @@ fn expect_right_remedy(seed: Int) -> Bool? {
 
 test "thousands of printed plans and remaining conflicts follow from the order's text" {
   set_time_limit(120s)
-  answers = List.filled_by(3000, seed => expect_right_remedy(seed))
+  has_blocks = each(false, true)
+  answers = List.filled_by(4000, seed => expect_right_remedy(seed, has_blocks))
   for has_plan in [true, false] { expect answers.count(answer => answer == has_plan) > 500 }
 }

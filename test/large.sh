@@ -52,3 +52,20 @@ for stride in 1 77; do
   [ "$(grep -c ' 24000h shorter$' out)" = 49 ]
   grep -q ' gap150: s150 1m to 48000h after s149  *23999h59m shorter$' out
 done
+
+# The same holds in blocks, where each "exactly" that gives takes one more trial. The gaps have to
+# lose an odd number of minutes in even blocks, so the last can't move whole.
+for stride in 1 77; do
+  awk -v stride=$stride 'BEGIN {
+    for (i = 0; i < 200; i++) print "step s" (i * stride % 200) " 00:00 to 00:00+600000"
+    for (i = 1; i < 200; i++) print "gap" i ": s" i " exactly 24000h after s" (i - 1)
+    print "departure: s0 at 00:00"
+    print "promise: s199 at 00:01+149000"
+    for (i = 1; i <= 50; i++) print "allow gap" (3 * i) " 1000000000m shorter in blocks of 2m"
+  }' > blocks
+  code=0
+  timeout 10 "$PROGRAM" blocks > out || code=$?
+  [ "$code" = 1 ]
+  [ "$(grep -c ' exactly 0m after .* 24000h shorter$' out)" = 49 ]
+  grep -q ' gap150: s150 0m to 24000h after s149  *24000h shorter$' out
+done
