@@ -62,6 +62,8 @@ pub spec fn are_ends_of(gives: [Give], requirements: [Requirement]) -> Bool {
   }
 }
 
+pub spec fn Give.is_in_whole_blocks(self) -> Bool { @minutes % @block == 0 }
+
 // How far past this end the schedule goes. It's negative if the schedule stops short.
 pub spec fn Give.overrun(self, schedule: [Int]) -> Int {
   gap = time_of(schedule, @requirement.to) - time_of(schedule, @requirement.from)
@@ -89,7 +91,8 @@ pub fn Allowance.in_full(self, requirements: [Requirement]) -> Give? {
       and give.direction == @direction
       and give.block == @block
       and give.minutes <= @minutes
-      and give.minutes % @block == 0
+      and give.is_in_whole_blocks()
+      and not give.stretches
   }
 
   // It gives less only where one more block would take the end past where it has to stop.
@@ -114,6 +117,7 @@ pub fn all_in_full(allowances: [Allowance], requirements: [Requirement]) -> List
   proved require allows_no_end_twice(allowances)
   claim result == allowances.filter_map(allowance => allowance.in_full(requirements))
   claim are_ends_of(result, requirements)
+  claim every give in result { give.is_in_whole_blocks() and not give.stretches }
 
   var gives = List<Give>()
   for at, allowance in allowances {
@@ -169,6 +173,11 @@ pub fn Give.amended(self) -> Requirement {
     if result.is_met(schedule) {
       @requirement.is_met(schedule) or 0 < @overrun(schedule) <= @minutes
     }
+  }
+
+  // Equal ends stay equal, unless it stretches.
+  claim if @requirement.least == @requirement.most and not @stretches {
+    result.least == result.most
   }
 
   limit = @new_limit()

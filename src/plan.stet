@@ -17,6 +17,7 @@ pub spec fn Remedy.is_right_for(
   match self {
     :plan(plan, windows) => is_within(plan, allowed)
       and is_least(plan, requirements, allowed)
+      and stretches_only_if_needed(plan, requirements)
       and windows.earliest.size == step_count
       and windows.are_exact(as_printed(plan, requirements))
     :no_plan(reasons) => is_one_loop(reasons)
@@ -24,12 +25,14 @@ pub spec fn Remedy.is_right_for(
   }
 }
 
-// Nothing gives more than it's allowed.
+// Nothing gives more than it's allowed, or a part of a block.
 pub spec fn is_within(plan: [Give], allowed: [Give]) -> Bool {
   plan.size == allowed.size and every at, give in plan {
     give.requirement == allowed[at].requirement
       and give.direction == allowed[at].direction
+      and give.block == allowed[at].block
       and give.minutes <= allowed[at].minutes
+      and give.is_in_whole_blocks()
   }
 }
 
@@ -57,6 +60,19 @@ pub spec fn as_printed(plan: [Give], requirements: [Requirement]) -> [Requiremen
     + requirements.filter(requirement => not used.any(give => give.requirement == requirement))
 }
 
+// With the other rows as they're printed, a requirement that stretches couldn't have moved whole.
+pub spec fn stretches_only_if_needed(plan: [Give], requirements: [Requirement]) -> Bool {
+  every give in plan {
+    if give.stretches {
+      give.block > 1 and every schedule: [Int] {
+        if is_workable(schedule, as_printed(plan, requirements)) {
+          give.overrun(schedule) != give.minutes
+        }
+      }
+    }
+  }
+}
+
 // Returns none if no allowance applies.
 pub fn Remedy.of(order: Order) -> Remedy? {
   proved require order.is_well_formed() and allows_no_end_twice(order.allowances)
@@ -79,6 +95,7 @@ pub fn Remedy.of(order: Order) -> Remedy? {
 fn search(requirements: [Requirement], allowed: [Give], step_count: Size) -> Remedy {
   proved require every requirement in requirements { requirement.is_among(step_count) }
   proved require are_ends_of(allowed, requirements)
+  proved require every give in allowed { give.is_in_whole_blocks() and not give.stretches }
   claim result.is_right_for(requirements, allowed, step_count)
   claim if result is :no_plan(reasons) { is_real_conflict(reasons, widened(requirements, allowed)) }
 
@@ -91,10 +108,11 @@ fn search(requirements: [Requirement], allowed: [Give], step_count: Size) -> Rem
   }
 
   var plan = least_plan(requirements, allowed, step_count)
-  windows = windows_of(move_whole_or_stretch(edit plan, requirements, step_count), step_count)
+  required = move_whole_or_stretch(edit plan, requirements, step_count)
+  windows = windows_of(required, step_count)
   proof needed_is_least(plan, requirements, allowed)
   prove every schedule: [Int] {
-    is_workable(schedule, as_printed(plan, requirements)) == works_if(plan, schedule, requirements)
+    is_workable(schedule, as_printed(plan, requirements)) == is_workable(schedule, required)
   } by {
     moving_whole_loses_nothing(plan, requirements, allowed, schedule)
   }
@@ -108,6 +126,7 @@ fn least_plan(requirements: [Requirement], allowed: [Give], step_count: Size) ->
   proved require are_ends_of(allowed, requirements)
   proved require is_a_plan(allowed, requirements, allowed)
   claim is_a_plan(result, requirements, allowed)
+  claim every at, give in result { give.stretches == allowed[at].stretches }
   claim every at in 0..result.size { is_needed(at, result, requirements, allowed) }
 
   var plan = copy allowed
@@ -133,8 +152,37 @@ fn move_whole_or_stretch(
   requirements: [Requirement],
   step_count: Size,
 ) -> List<Requirement> {
+  proved require every requirement in requirements { requirement.is_among(step_count) }
+  proved require are_ends_of(plan, requirements) and every give in plan { not give.stretches }
+  proved require any schedule: [Int] { works_if(plan, schedule, requirements) }
+  claim has_same_amounts(plan, old plan)
+  claim every requirement in result { requirement.is_among(step_count) }
+  claim any schedule: [Int] { is_workable(schedule, result) }
+  claim every schedule: [Int] {
+    is_workable(schedule, result)
+      == (works_if(plan, schedule, requirements) and every give in plan { lands(give, schedule) })
+  }
+
+  claim every give in plan {
+    if give.stretches { has_to_stretch(give, result) }
+  }
+
   var required = widened(requirements, plan)
   for at in 0..plan.size {
+    invariant has_same_amounts(plan, old plan)
+    invariant every waiting in at..plan.size { not plan[waiting].stretches }
+    invariant every requirement in required { requirement.is_among(step_count) }
+    invariant any schedule: [Int] { is_workable(schedule, required) }
+    invariant every schedule: [Int] {
+      is_workable(schedule, required)
+        == (works_if(old plan, schedule, requirements)
+          and every done in 0..at { lands(plan[done], schedule) })
+    }
+
+    invariant every give in plan {
+      if give.stretches { has_to_stretch(give, required) }
+    }
+
     if not plan[at].can_overshoot() { continue }
     moved = required + [plan[at].amended()]
     match settle(moved, step_count) {
@@ -146,13 +194,29 @@ fn move_whole_or_stretch(
   required
 }
 
-// No schedule can do with less of this give, unless it takes more of a later one.
+spec fn has_same_amounts(plan: [Give], other: [Give]) -> Bool {
+  plan.size == other.size
+    and every at, give in plan { give == Give { ..other[at], stretches: give.stretches } }
+}
+
+// If a block moves this requirement whole, the schedule goes all the way with it.
+spec fn lands(give: Give, schedule: [Int]) -> Bool {
+  if give.can_overshoot() and not give.stretches { give.overrun(schedule) == give.minutes }
+}
+
+spec fn has_to_stretch(give: Give, required: [Requirement]) -> Bool {
+  give.can_overshoot() and every schedule: [Int] {
+    if is_workable(schedule, required) { give.overrun(schedule) != give.minutes }
+  }
+}
+
+// No schedule can do with a block less of this give, unless it takes more of a later one.
 spec fn is_needed(at: Int, plan: [Give], requirements: [Requirement], allowed: [Give]) -> Bool {
   0 <= at < plan.size and every schedule: [Int] {
     if works_if(allowed, schedule, requirements) and every later in at + 1..plan.size {
       plan[later].overrun(schedule) <= plan[later].minutes
     } {
-      plan[at].minutes <= max(plan[at].overrun(schedule), 0)
+      plan[at].minutes - plan[at].block < max(plan[at].overrun(schedule), 0)
     }
   }
 }
@@ -171,7 +235,8 @@ proof fn needed_is_least(plan: [Give], requirements: [Requirement], allowed: [Gi
   claim is_least(plan, requirements, allowed)
 }
 
-// Every schedule uses all that a least plan gives, so none is lost when the other end follows.
+// Every schedule uses some of the last block that a least plan gives. Where that's one minute, no
+// schedule is lost when the other end follows.
 proof fn moving_whole_loses_nothing(
   plan: [Give],
   requirements: [Requirement],
@@ -181,14 +246,14 @@ proof fn moving_whole_loses_nothing(
   require is_a_plan(plan, requirements, allowed), are_ends_of(allowed, requirements)
   require every at in 0..plan.size { is_needed(at, plan, requirements, allowed) }
   claim is_workable(schedule, as_printed(plan, requirements))
-    == works_if(plan, schedule, requirements)
+    == (works_if(plan, schedule, requirements) and every give in plan { lands(give, schedule) })
 
   if works_if(plan, schedule, requirements) {
     using_all_loses_nothing(plan, requirements, allowed)
 
-    // The schedule sits exactly on each end that has moved.
+    // The schedule is within a block of each end that has moved.
     prove every at, give in plan {
-      if give.minutes > 0 { give.overrun(schedule) == give.minutes }
+      if give.minutes > 0 { give.overrun(schedule) > give.minutes - give.block >= 0 }
     } by {
       prove is_needed(at, plan, requirements, allowed)  // Or else less would have done.
     }
