@@ -133,6 +133,8 @@ fn least_plan(requirements: [Requirement], allowed: [Give], step_count: Size) ->
   for at in reverse 0..plan.size {
     invariant is_a_plan(plan, requirements, allowed)
     invariant every waiting in 0..at { plan[waiting] == allowed[waiting] }
+
+    // Cutting back an earlier give never lets a later one do with less.
     invariant every done in at..plan.size { is_needed(done, plan, requirements, allowed) }
 
     side = plan[at].side()
@@ -169,10 +171,7 @@ fn move_whole_or_stretch(
 
   var required = widened(requirements, plan)
   for at in 0..plan.size {
-    invariant has_same_amounts(plan, old plan)
-    invariant every waiting in at..plan.size { not plan[waiting].stretches }
     invariant every requirement in required { requirement.is_among(step_count) }
-    invariant any schedule: [Int] { is_workable(schedule, required) }
     invariant every schedule: [Int] {
       is_workable(schedule, required)
         == (works_if(old plan, schedule, requirements)
@@ -249,8 +248,6 @@ proof fn moving_whole_loses_nothing(
     == (works_if(plan, schedule, requirements) and every give in plan { lands(give, schedule) })
 
   if works_if(plan, schedule, requirements) {
-    using_all_loses_nothing(plan, requirements, allowed)
-
     // The schedule is within a block of each end that has moved.
     prove every at, give in plan {
       if give.minutes > 0 { give.overrun(schedule) > give.minutes - give.block >= 0 }
