@@ -15,7 +15,7 @@
 9. Among plans that use whole blocks, a plan uses the least of the last allowance, then the least of the one before it, and so on, whatever the network does.
 10. We're told that there's no plan only when there's none.
 11. An allowance that comes in blocks is only ever used in whole blocks.
-12. Blocks change nothing in the answer to an order that has none, or only blocks of `1m`.
+12. An order without blocks, or with only blocks of `1m`, gets exactly the answer that it got before there were blocks.
 
 ## Other rules
 - Both ends of every range are included.

@@ -49,6 +49,7 @@ The exit code is 0 for windows, 1 for a conflict, even if a plan follows it, 2 f
 | `tick 8 add recall: pick from 09:00` | Adds one. |
 | `tick 9 withdraw promise` | Withdraws one. |
 | `allow promise 6h later` | Says what may give after a "No", and how far. |
+| `allow promise 6h later in blocks of 15m` | The same, but only a quarter of an hour at a time. |
 
 `06:00+1` is on the next day, and `#` starts a comment. Changes come last, in order. A tick is the network's unit of time, and has nothing to do with the schedule's minutes.
 
@@ -84,11 +85,15 @@ Put the truck back to 16:00, and mending one conflict only shows the next. List 
     truck    16:00     16:00   0m
     deliver  17:30     17:30   0m
 
-The plan uses the least that it can of the last allowance, then of the one before it, and so on, so here the cooling doesn't give at all. Each row has the line that last set a requirement, its new numbers and the amount used. One whose two ends were equal, as with `at` or `exactly`, moves whole.
+The plan uses the least that it can of the last allowance, then of the one before it, and so on, so here the cooling doesn't give at all. Each row has the line that last set a requirement, its new numbers and the amount used. One whose two ends were equal, as with `at` or `exactly`, moves whole, unless a block would carry it too far (see below).
 
 - For times and hours, `earlier` moves the start and `later` the end. For gaps, `shorter` moves the lower limit and `longer` the upper. An end stops at `00:00` on the first day, at `0m`, and at a billion minutes.
 - An `allow` line may stand anywhere that its requirement is in force, even among the changes, and starts no round. The requirement has to have that end, and no other allowance in that direction.
 - An allowance outlasts a `change`, and counts from the final numbers. It doesn't apply if the final requirement has no such end. A `withdraw` ends it for good.
+- Any `allow` line may end with `in blocks of 30m`, or another duration of at least `1m`, which is the same as leaving it out. The allowance has to be a whole number of blocks, as `0m` is.
+- A plan uses whole blocks, or none, counted from the requirement's final numbers and not from the hour: in blocks of `15m`, a promise of `13:10` goes to `13:25`, then `13:40`. When a block is more than enough, an allowance that's listed before it may give less.
+- A block that would take an end past where it stops can't be used. "Used in full" means with every block that can be.
+- A block can carry an `at` or an `exactly` past every minute that works. Then only the allowed end moves, and the row is a range. If `truck at 12:00` gives a block of `1h`, but its hours start at 11:15, the row says `truck from 11:00 to 12:00`, and the windows say which of those minutes work.
 
 If there's no plan, you're told "Even with every allowance used in full, these can't all hold", and shown one remaining conflict, with each requirement widened as far as it's allowed. After a "Yes", or if no allowance applies, nothing is added.
 
@@ -102,7 +107,7 @@ Each node follows the rules in [src/node.stet](src/node.stet):
 
 The simulator stops when all the changes have happened and every node's latest report has been acknowledged.
 
-To find a plan, [src/plan.stet](src/plan.stet) uses every allowance in full, and then cuts each one back, last first. For each it asks fresh nodes at most two questions, however large the allowance is. Those nodes follow the same rules, but lose no message, and aren't traced.
+To find a plan, [src/plan.stet](src/plan.stet) uses every allowance in full, and then cuts each one back, last first. For each it asks fresh nodes at most two questions, however large the allowance is, and a third to see whether an `at` or an `exactly` can move whole by its blocks. Those nodes follow the same rules, but lose no message, and aren't traced.
 
 ## What's proved
 
@@ -117,7 +122,8 @@ These hold for any order and any changes, whichever messages are lost, repeated 
 - **A conflict is one loop, with nothing to spare.** Each requirement starts where the one before it ends, and no step is visited twice. Leave out any one, and the others that are listed can all hold. The order may still have another conflict, which may miss by more.
 - **A conflict's numbers add up.** Each "no earlier than" follows from its own line and those above it, and "due by" from the last line alone. The last two are about the same step, and "miss by" is the difference between them.
 - **A plan works.** With the numbers in its rows the order is workable, its windows hold just the minutes that belong to a workable schedule, and nothing gives more than it's allowed.
-- **A plan is the least.** Any other plan uses more of the last allowance on which the two differ. The network's options play no part in it.
+- **A plan uses whole blocks.** Each row's amount is a whole number of its allowance's blocks. An `at` or an `exactly` becomes a range only if its blocks are over `1m`, and moving it whole wouldn't work with the other rows.
+- **A plan is the least.** Any other plan in whole blocks uses more of the last allowance on which the two differ. The network's options play no part in it.
 - **We're told that there's no plan only when there's none.** The remaining conflict is real, is one loop and adds up, as above, for the widened numbers.
 
 Those proofs start from the order as it was read, and stop at the answer's numbers, before they're put into words. They say nothing of a run that panics or never ends. Of the reading, just three things are proved:
@@ -126,17 +132,18 @@ Those proofs start from the order as it was read, and stop at the answer's numbe
 - No requirement has two allowances in the same direction.
 - The requirement that's made from a gap's words, `B ... after A`, never lets B come before A, unless it's worded with `by`. Splitting a line into those words, and putting that requirement in the order, are only tested.
 
-**Checked on every run:** every step has hours, a gap joins two different steps, and no range ends before it starts. The parser refuses an order that breaks these, and the program would panic if one got past it.
+**Checked on every run:** every step has hours, a gap joins two different steps, no range ends before it starts, and an allowance is a whole number of its blocks. The parser refuses an order that breaks these, and the program would panic if one got past it.
 
 **Only tested:**
 
 - That the nodes do settle, without a panic. The tests run them over the simulated network, and over hostile ones that starve a node or hold messages back through several rounds. They compare thousands of verdicts with trying every schedule, and with a central solver.
 - Reading the order, wording the answer, the trace and the exit codes. For thousands of random orders, a test works out each printed time, slack and "miss by" again from what the order said. Another writes gaps back into an order as they're shown, and gets the same limits.
-- Which end each direction names, that a `withdraw` ends an allowance, and that a plan is printed only after a "No". Thousands of plans are also compared with trying every plan, and their printed rows with what the order said.
+- Which end each direction names, that a `withdraw` ends an allowance, and that a plan is printed only after a "No". Thousands of plans are also compared with trying every plan, and their printed rows with what the order said, both with blocks and without.
+- Which of two requirements moves whole, if they can't both.
 - That the simulator loses, delays, reorders and repeats messages as it's asked to, and makes each change at its tick.
 
 The owner has decided that tests are enough for settling, reading and wording.
 
 An order of 1,000 steps in a line takes under a second on the default network. Every bound carries its whole chain, so 4,000 take about 16 s and 800 MB. Other networks can be much slower: the 1,000 take about 12 s with `--loss 0 --delay 1`, and minutes with `--loss 0 --repeat 99`.
 
-A plan for 200 steps in a line with 50 allowances takes about 0.1 s, or up to about 2 s if the steps aren't listed in the line's order. For 4,000 steps in order, it takes about 40 s.
+A plan for 200 steps in a line with 50 allowances takes about 0.1 s, or up to about 2 s if the steps aren't listed in the line's order. For 4,000 steps in order, it takes about 40 s. If all 50 move an `exactly` by blocks, it takes up to about half as long again.
