@@ -122,7 +122,7 @@ These hold for any order and any changes, whichever messages are lost, repeated 
 - **A conflict is one loop, with nothing to spare.** Each requirement starts where the one before it ends, and no step is visited twice. Leave out any one, and the others that are listed can all hold. The order may still have another conflict, which may miss by more.
 - **A conflict's numbers add up.** Each "no earlier than" follows from its own line and those above it, and "due by" from the last line alone. The last two are about the same step, and "miss by" is the difference between them.
 - **A plan works.** With the numbers in its rows the order is workable, its windows hold just the minutes that belong to a workable schedule, and nothing gives more than it's allowed.
-- **A plan uses whole blocks.** Each row's amount is a whole number of its allowance's blocks. An `at` or an `exactly` becomes a range only if its blocks are over `1m`, and moving it whole wouldn't work with the other rows.
+- **A plan uses whole blocks.** Each row's amount is a whole number of its allowance's blocks. An `at` or an `exactly` becomes a range only if its blocks are over `1m`, and moving it whole wouldn't work with the other rows. The minutes that work are then between two blocks, even if a plan that gives more could have moved it whole.
 - **A plan is the least.** Any other plan in whole blocks uses more of the last allowance on which the two differ. The network's options play no part in it.
 - **We're told that there's no plan only when there's none.** The remaining conflict is real, is one loop and adds up, as above, for the widened numbers.
 
@@ -138,7 +138,8 @@ Those proofs start from the order as it was read, and stop at the answer's numbe
 
 - That the nodes do settle, without a panic. The tests run them over the simulated network, and over hostile ones that starve a node or hold messages back through several rounds. They compare thousands of verdicts with trying every schedule, and with a central solver.
 - Reading the order, wording the answer, the trace and the exit codes. For thousands of random orders, a test works out each printed time, slack and "miss by" again from what the order said. Another writes gaps back into an order as they're shown, and gets the same limits.
-- Which end each direction names, that a `withdraw` ends an allowance, and that a plan is printed only after a "No". Thousands of plans are also compared with trying every plan, and their printed rows with what the order said, both with blocks and without.
+- Which allowances apply: which end each direction names, whether the final requirement has that end, and that a `withdraw` ends an allowance. The proofs about plans, and about there being none, rely on that.
+- That a plan is printed only after a "No". Thousands of plans are also compared with trying every plan, and their printed rows with what the order said, both with blocks and without.
 - Which of two requirements moves whole, if they can't both.
 - That the simulator loses, delays, reorders and repeats messages as it's asked to, and makes each change at its tick.
 
