@@ -743,3 +743,19 @@ test "if two gaps can't both move whole, the more willing one does" with scenari
     chill  07:40     07:50   10m
     """)
 }
+
+fn expect_mistake(order: Str, message: Str) {
+  with_tool(() => {
+    expect run_command("", input: order)
+      == CommandResult { exit_code: 2, stderr: "makeit: {message}\n" }
+  })
+}
+
+test "a time zone isn't read as days" with scenarios {
+  problem = "has a leading zero in its days; '+' never means a time zone"
+  expect_mistake(late_truck.replace("13:00", "13:00+01"), "line 5: '13:00+01' {problem}")
+  expect_mistake(
+    "{late_truck.replace("13:00", "22:00")}\ntick 3 change step deliver 08:00 to 13:00+0100",
+    "line 6: '13:00+0100' {problem}",
+  )
+}
