@@ -5,6 +5,11 @@ const minutes_per_day = 24 * 60
 
 // Reads 06:30, or 06:30+1 for the next day.
 pub fn parse_time(text: Str) -> Minutes? {
+  // Days are written as a count is, so a time zone such as +01 or +0100 can't pass for them.
+  claim if result is not none and text.cut('+').1 is some(written) {
+    written == "0" or written.get(0) is some('1'..='9')
+  }
+
   (clock, later_days) = text.cut('+')
   (hour_digits, some(minute_digits)) = clock.cut(':') else return none
   days = try parse_number(later_days else "0")

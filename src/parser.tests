@@ -233,3 +233,31 @@ test "a mistake in an allowance is refused, with its line" {
   )
   expect parse(two_steps + due + text) fails Invalid.line(3 + text.lines().size, problem)
 }
+
+test "wherever a time stands, its days are read only if they're written as a count is" (
+  digits: List<u8>,
+) {
+  days = digits.first_items(5).map(digit => "{digit % 3}").join("")
+  statements = [
+    "step load 00:00 to TIME",
+    "step load TIME to 23:00+99999",
+    "due: pack at TIME",
+    "due: pack by TIME",
+    "due: pack from TIME",
+    "due: pack from 00:00 to TIME",
+    "due: pack from TIME to 23:00+99999",
+    "tick 1 add due: pack by TIME",
+    "tick 1 change step pack 00:00 to TIME",
+  ]
+
+  for statement in statements {
+    text = two_steps + statement.replace("TIME", "13:00+{days}")
+    if days.to_int() is some(count) and "{count}" == days {
+      minute = (24 * count + 13) * 60
+      expect parse(text).final_requirements().last() is some(stated)
+        and (stated.least == minute or stated.most == minute)
+    } else {
+      expect parse(text) fails Invalid.line(3, _)
+    }
+  }
+}
