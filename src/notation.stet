@@ -10,6 +10,8 @@ pub fn parse_time(text: Str) -> Minutes? {
     written == "0" or written.get(0) is some('1'..='9')
   }
 
+  if has_padded_days(text) { return none }
+
   (clock, later_days) = text.cut('+')
   (hour_digits, some(minute_digits)) = clock.cut(':') else return none
   days = try parse_number(later_days else "0")
@@ -18,6 +20,11 @@ pub fn parse_time(text: Str) -> Minutes? {
   if hour > 23 or minute > 59 or minute_digits.size != 2 { return none }
 
   Minutes.of(days * minutes_per_day + hour * 60 + minute)
+}
+
+// Such days look like a time zone, as in 13:00+01.
+pub fn has_padded_days(time: Str) -> Bool {
+  time.cut('+').1 is some(days) and days.size > 1 and days[0] == '0'
 }
 
 // Reads 90m, 2h or 1h30m.

@@ -13,6 +13,7 @@ pub type Problem =
   | not_an_allowance
   | bad_name(Text)
   | bad_time(Text)
+  | padded_days(Text)
   | bad_duration(Text)
   | bad_tick(Text)
   | unknown_step(Text)
@@ -44,6 +45,7 @@ fn Problem.message(self) -> Text {
     :not_an_allowance => "expected 'allow NAME DURATION' and then earlier, later, shorter or longer"
     :bad_name(word) => "'{word}' can't be a name"
     :bad_time(word) => "'{word}' isn't a time such as 06:30 or 06:30+1, up to a billion minutes"
+    :padded_days(word) => "'{word}' has a leading zero in its days; '+' never means a time zone"
     :bad_duration(word) => "'{word}' isn't a duration such as 45m or 1h30m, up to a billion minutes"
     :bad_tick(word) => "'{word}' isn't a tick from 0 to 2^56"
     :unknown_step(name) => "no step called '{name}' is listed above"
@@ -233,7 +235,11 @@ fn read_gap(words: [Str]) -> (Minutes?, Minutes?) {
   }
 }
 
-fn read_time(word: Str) -> Minutes { notation.parse_time(word) else fail Problem.bad_time(word) }
+fn read_time(word: Str) -> Minutes {
+  if notation.parse_time(word) is some(minutes) { return minutes }
+  if notation.has_padded_days(word) { fail Problem.padded_days(word) }
+  fail Problem.bad_time(word)
+}
 
 fn read_duration(word: Str) -> Minutes {
   notation.parse_duration(word) else fail Problem.bad_duration(word)
