@@ -759,3 +759,31 @@ test "a time zone isn't read as days" with scenarios {
     "line 6: '13:00+0100' {problem}",
   )
 }
+
+test "a '#' inside a word doesn't start a comment" with scenarios {
+  problem = "a word can't contain '#'; put a space before a comment"
+  expect_mistake("{late_truck}\ntick 1 withdraw promise#2", "line 6: {problem}")
+  expect_mistake(late_truck.replace("13:00", "14:00#note"), "line 5: {problem}")
+}
+
+test "a comment may hold a '#' or a time zone, and plain days still count" with scenarios {
+  order = """
+    #order#2, due 13:00+01
+    step truck 09:00+0 to 18:00+1 #dock#4
+    step deliver 08:00 to 20:00+1000\t# any day
+    driving: deliver at least 1h30m after truck
+    departure: truck at 12:00+1
+    promise: deliver by 13:00+1
+    limit: deliver by 13:00+10
+    tick 1 withdraw promise #2
+    """
+  expect_output(order, "", 0, """
+    Yes, we can still make it.
+
+    step     earliest  latest    slack
+    truck    12:00+1   12:00+1   0m
+    deliver  13:30+1   13:00+10  215h30m
+
+    Settled in round 2 at tick 31. Messages: 10 delivered, 4 lost.
+    """)
+}
