@@ -71,9 +71,21 @@ type Parser {
   claim @order.names_only_its_steps()
   claim allows_no_end_twice(@order.allowances)
 
+// Any '#' is at the start of the line, after white space, or within a comment.
+spec fn keeps_words_whole(line: Str) -> Bool {
+  every at in 1..line.size {
+    if line[at] == '#' {
+      line[at - 1].is_space() or any earlier in 0..at { line[earlier] == '#' }
+    }
+  }
+}
+
 pub fn parse(text: Str) -> Order {
   claim if succeeds { result.is_well_formed() }
   claim if succeeds { allows_no_end_twice(result.allowances) }
+  claim if succeeds {
+    every line in text.trim_prefix("\u{FEFF}").lines() { keeps_words_whole(line) }
+  }
 
   var parser = Parser {}
   for line in text.trim_prefix("\u{FEFF}").lines() {

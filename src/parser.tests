@@ -63,6 +63,33 @@ test "a comment may end with any line break, if only spaces follow it" {
   expect parse("{two_steps}# nights{each(Ending.all).text} ") == parse(two_steps)
 }
 
+test "wherever a '#' is put, no word is cut short" {
+  lines = """
+    step load 06:00 to 07:00+10
+    due12:\tpack by 23:00  # bay #2
+    due1: pack at least 1h30m after load
+    allow due12 1h later in blocks of 15m
+    tick 1 change due1: pack by 23:30
+    tick 2 withdraw due12
+    """
+  at = each(0..=lines.size)
+  text = "{two_steps}{lines[..at]}#{each("", "2", " note", "#")}"
+
+  // A comment is a word that starts with '#', and all that follows it.
+  words = (text.lines().last() else "").words().list()
+  kept = words[..words.find_where(word => word.starts_with("#")) else words.size]
+  if kept.any(word => word.has('#')) {
+    expect order_in(text) is none
+  } else {
+    plain = "{text.cut_last('\n').0}\n{kept.join(" ")}"
+    expect order_in(text) == order_in(plain)
+  }
+}
+
+fn order_in(text: Str) -> Order? {
+  parse(text) catch _ { return none }
+}
+
 test "a name can be added, changed, withdrawn and added again" {
   changes = """
     tick 0 add due: pack by 23:00
