@@ -16,7 +16,7 @@
 10. We're told that there's no plan only when there's none.
 11. An allowance that comes in blocks is only ever used in whole blocks.
 12. An order without blocks, or with only blocks of `1m`, gets exactly the answer that it got before there were blocks.
-13. An order with a leading zero in a time's days is never answered.
+13. A line with a `#` inside a word, outside a comment, or with a leading zero in a time's days, is never answered.
 
 ## Other rules
 - Both ends of every range are included.

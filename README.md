@@ -53,7 +53,9 @@ The exit code is 0 for windows, 1 for a conflict, even if a plan follows it, 2 f
 
 `06:00+1` is on the next day. All times are on one clock, and `+` never means a time zone. Days with a leading zero, as in `13:00+01`, `13:00+0100` or `13:00+00`, are a mistake in the order, but `+10` and `+1000` count days.
 
-`#` starts a comment. Changes come last, in order. A tick is the network's unit of time, and has nothing to do with the schedule's minutes.
+`#` starts a comment, at the start of a line or after white space. If a line's first `#` touches the word before it, as in `promise#2` or `13:00#note`, that's a mistake in the order.
+
+Changes come last, in order. A tick is the network's unit of time, and has nothing to do with the schedule's minutes.
 
 ## Saying what may give
 

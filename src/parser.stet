@@ -27,6 +27,7 @@ pub type Problem =
   | backward_gap
   | gap_to_itself
   | out_of_order
+  | hash_in_word
   | line_in_comment
 
 pub fn Invalid.message(self) -> Text {
@@ -59,6 +60,7 @@ fn Problem.message(self) -> Text {
     :backward_gap => "the second duration is shorter than the first"
     :gap_to_itself => "a gap needs two different steps"
     :out_of_order => "changes have to come last, in the order of their ticks"
+    :hash_in_word => "a word can't contain '#'; put a space before a comment"
     :line_in_comment => "the comment runs past a line break that isn't LF or CR LF"
   }
 }
@@ -97,9 +99,14 @@ pub fn parse(text: Str) -> Order {
 }
 
 fn Parser.read_line(edit self, line: Str) {
+  claim if succeeds { keeps_words_whole(line) }
+
   @line += 1
   (content, comment) = line.cut('#')
-  if comment is some(text) and hides_a_line(text) { fail Problem.line_in_comment }
+  if comment is some(text) {
+    if content.bytes.last() is some(byte) and not byte.is_space() { fail Problem.hash_in_word }
+    if hides_a_line(text) { fail Problem.line_in_comment }
+  }
 
   words = content.words().list()
   match words {

@@ -47,7 +47,11 @@ test "however its lines end, an order is read whole or else refused" (lines: Lis
       text.add("r{at}: pack by 23:00")
     }
 
-    if line.comment_size is some(size) { text.add("#" + "x".repeat(size)) }
+    if line.comment_size is some(size) {
+      if line.has_requirement { text.add(" ") }
+      text.add("#" + "x".repeat(size))
+    }
+
     text.add(line.ending.text)
   }
 
