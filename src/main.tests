@@ -787,3 +787,33 @@ test "a comment may hold a '#' or a time zone, and plain days still count" with 
     Settled in round 2 at tick 31. Messages: 10 delivered, 4 lost.
     """)
 }
+
+test "each change in one tick starts a round at its own step" with scenarios {
+  order = """
+    step truck 06:00 to 18:00
+    step parcel0 08:00 to 20:00
+    driving0: parcel0 at least 30m after truck
+    promise0: parcel0 by 13:00
+    step parcel1 08:00 to 20:00
+    driving1: parcel1 at least 45m after truck
+    promise1: parcel1 by 13:00
+    step parcel2 08:00 to 20:00
+    driving2: parcel2 at least 60m after truck
+    promise2: parcel2 by 13:00
+    tick 5 change promise0: parcel0 by 14:00
+    tick 5 change promise1: parcel1 by 14:00
+    tick 5 change promise2: parcel2 by 14:00
+    tick 5 change promise0: parcel0 by 13:20
+    """
+  expect_output(order, "", 0, """
+    Yes, we can still make it.
+
+    step     earliest  latest  slack
+    truck    06:00     12:50   6h50m
+    parcel0  08:00     13:20   5h20m
+    parcel1  08:00     14:00   6h
+    parcel2  08:00     14:00   6h
+
+    Settled in round 3 at tick 20. Messages: 50 delivered, 15 lost.
+    """)
+}
