@@ -22,3 +22,10 @@ expect_windows() {
 }
 
 expect_windows 'change promise@: parcel@ by 14:00' '06:00 13:30' '08:00 14:00'
+expect_windows 'change step parcel@ 09:00 to 12:00' '06:00 11:30' '09:00 12:00'
+expect_windows 'change driving@: parcel@ 3h to 4h after truck' '06:00 10:00' '09:00 13:00'
+expect_windows 'change promise@: truck by 17:00' '06:00 17:00' '08:00 20:00'
+expect_windows 'add slot@: parcel@ from 10:00' '06:00 12:30' '10:00 13:00'
+expect_windows 'add cold@: parcel@ at most 1h after truck' '07:00 12:30' '08:00 13:00'
+expect_windows 'withdraw promise@' '06:00 18:00' '08:00 20:00'
+expect_windows 'withdraw driving@' '06:00 18:00' '08:00 13:00'
