@@ -3,6 +3,7 @@
 import ./chain { conflict_is_real }
 import ./finding { window_holds }
 import ./node { Message, Node }
+import ./order { Change, changed }
 import ./requirement {
   Link, Requirement, has_all_links, is_given, is_workable, local_links, time_of,
 }
@@ -18,7 +19,10 @@ pub type Network {
     every link in node.links { is_given(link, @requirements) }
   }
 
-  // Each node is told all of its own requirements, and talks to every step that it has to.
+  // Each node is told just its own requirements, and talks to every step that it has to.
+  claim every node in @nodes {
+    every link in node.links { link.from == :step(node.step) or link.to == :step(node.step) }
+  }
   claim every node in @nodes { has_all_links(node.step, node.links, @requirements) }
   claim every node in @nodes { is_connected(node, @nodes.size) }
 
@@ -98,16 +102,45 @@ pub fn Network.new(step_count: Size, requirements: [Requirement]) -> Network {
   Network { requirements, nodes }
 }
 
-// Replaces the requirements. Only a node whose own requirements differ notices.
-pub fn Network.revise(edit self, requirements: [Requirement]) {
-  proved require every requirement in requirements { requirement.is_among(@nodes.size) }
-  claim @requirements == requirements and @nodes.size == old @nodes.size
+// Only the steps that the old or the new requirement names are told of a change.
+pub fn Network.revise(edit self, change: Change) {
+  proved require if change.replacement is some(added) { added.is_among(@nodes.size) }
+  claim @requirements == changed(old @requirements, change) and @nodes.size == old @nodes.size
 
-  @requirements = requirements
+  var affected = @requirements.filter(requirement => requirement.name == change.name)
+  if change.replacement is some(added) { affected.push(added) }
+
+  spec before = @requirements
+  @requirements = change.applied_to(@requirements)
   for step in 0..@nodes.size {
-    links = local_links(step, requirements)
+    invariant every at, node in @nodes {
+      is_told(node, if at < step { @requirements } else { before })
+    }
+
+    if not affected.any(requirement => requirement.names(step)) {
+      proof others_are_up_to_date(@nodes[step], before, change)
+      continue
+    }
+
+    links = local_links(step, @requirements)
     @nodes[step].revise(links, neighbors_of(step, @nodes.size, links))
   }
+}
+
+spec fn is_told(node: Node, requirements: [Requirement]) -> Bool {
+  has_all_links(node.step, node.links, requirements)
+    and every link in node.links { is_given(link, requirements) }
+}
+
+proof fn others_are_up_to_date(node: Node, before: [Requirement], change: Change) {
+  require is_told(node, before)
+  require every link in node.links { link.from == :step(node.step) or link.to == :step(node.step) }
+  require every gone in before {
+    if gone.name == change.name { not gone.names(node.step) }
+  }
+
+  require if change.replacement is some(added) { not added.names(node.step) }
+  claim is_told(node, changed(before, change))
 }
 
 pub fn Network.send(edit self, step: Size) {

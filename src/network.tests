@@ -1,4 +1,4 @@
-import ./samples { drain, hours, three_steps }
+import ./samples { departing_at, drain, hours, three_steps }
 
 fn Network.windows(self) -> List<(Int, Int)> {
   @nodes.filter_map(node => {
@@ -12,7 +12,7 @@ test "only the truck is told of a new departure, and the rest hear of it by mess
   drain(edit network)
   expect network.windows() == [(100, 240), (130, 270), (300, 300)]
 
-  network.revise(three_steps(100, 400))
+  network.revise(departing_at(400))
   expect network.nodes.map(node => node.round) == [1, 1, 2]
 
   drain(edit network)
@@ -23,10 +23,10 @@ test "only the truck is told of a new departure, and the rest hear of it by mess
 test "two steps start the same round at once, while old reports are still on their way" {
   var network = Network(3, three_steps(200, 300))
   for step in 0..3 { network.send(step) }
-  network.revise(three_steps(200, 400))
+  network.revise(departing_at(400))
   network.send(2)
   network.deliver(network.in_flight.size - 1)
-  network.revise(three_steps(100, 400))
+  network.revise(Change { tick: 0, name: "r1", replacement: hours(1, 0, 100, 900) })
   expect network.nodes.map(node => node.round) == [2, 2, 2]
 
   drain(edit network)
@@ -55,7 +55,7 @@ test "copies of a round's reports and acknowledgments change nothing in the next
   expect network.nodes.all(node => node.finding is :conflict(_) and node.is_quiet())
 
   // The truck's new report is lost, and no copy passes for its acknowledgment.
-  network.revise(three_steps(100, 400))
+  network.revise(departing_at(400))
   network.send(2)
   network.lose(copies)
   drain(edit network)

@@ -33,6 +33,8 @@ pub spec fn Requirement.is_among(self, step_count: Int) -> Bool {
   @from.is_among(step_count) and @to.is_among(step_count)
 }
 
+pub fn Requirement.names(self, step: Size) -> Bool { @from == :step(step) or @to == :step(step) }
+
 // A schedule lists the minute at which each step happens.
 pub spec fn time_of(schedule: [Int], point: Point) -> Int {
   match point {
@@ -105,7 +107,7 @@ pub fn local_links(step: Size, requirements: [Requirement]) -> List<Link> {
 
   var links = List<Link>()
   for requirement in requirements {
-    if requirement.from != :step(step) and requirement.to != :step(step) { continue }
+    if not requirement.names(step) { continue }
     if requirement.lower_link() is some(link) { links.push(link) }
     if requirement.upper_link() is some(link) { links.push(link) }
   }

@@ -1,5 +1,6 @@
 // Helpers that several modules' tests share. Each requirement is named after its line.
 import ./network { Network }
+import ./order { Change }
 import ./requirement { Minutes, Requirement }
 
 pub fn hours(line: Size, step: Size, least: Minutes?, most: Minutes?) -> Requirement {
@@ -19,6 +20,11 @@ pub fn three_steps(picking_opens: Minutes, departure: Minutes) -> List<Requireme
     gap(4, 0, 1, 30, none),
     gap(5, 1, 2, 30, none),
   ]
+}
+
+// Gives the truck of `three_steps` a new time.
+pub fn departing_at(departure: Minutes) -> Change {
+  Change { tick: 0, name: "r3", replacement: hours(3, 2, departure, departure) }
 }
 
 // Delivers the newest message first, so the oldest arrive when everything else is over.

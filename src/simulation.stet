@@ -46,7 +46,7 @@ pub fn run<E>(order: Order, conditions: Conditions, watch: fn(Int, Event) fails 
 
     simulation.run_until(change.tick, watch)
     watch(simulation.tick, :change(change))
-    simulation.network.revise(change.applied_to(simulation.network.requirements))
+    simulation.network.revise(change)
   }
 
   loop {

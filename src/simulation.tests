@@ -156,9 +156,7 @@ fn make_move(edit network: Network, edit changes: List<Change>, move: Move, choi
       network.deliver(count)
     }
     :lose => if count > 0 { network.lose(choice % count) }
-    :change => if changes.pop() is some(change) {
-      network.revise(change.applied_to(network.requirements))
-    }
+    :change => if changes.pop() is some(change) { network.revise(change) }
   }
 }
 

@@ -1,4 +1,4 @@
-import ./samples { drain, three_steps }
+import ./samples { departing_at, drain, three_steps }
 
 test "there's no verdict until the nodes settle, and a change takes it back" {
   var network = Network(3, three_steps(100, 300))
@@ -8,7 +8,7 @@ test "there's no verdict until the nodes settle, and a change takes it back" {
   expect Verdict.of(network)
     == :workable(Windows { earliest: [100, 130, 300], latest: [240, 270, 300] })
 
-  network.revise(three_steps(100, 160))
+  network.revise(departing_at(160))
   expect Verdict.of(network) is none
 
   drain(edit network)
