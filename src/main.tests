@@ -817,3 +817,24 @@ test "each change in one tick starts a round at its own step" with scenarios {
     Settled in round 3 at tick 20. Messages: 50 delivered, 15 lost.
     """)
 }
+
+test "a plan follows the gaps, however the steps are listed" with scenarios {
+  steps = [0, 2, 4, 1, 3, 5].map(step => "step s{step} 06:00 to 18:00\n")
+  gaps = [1, 2, 3, 4, 5].map(step => "g{step}: s{step} 10m to 20m after s{step - 1}\n")
+  order = "{steps.join("")}{gaps.join("")}promise: s5 by 06:43"
+  lines = "allow g4 4m shorter\nallow g1 4m shorter\nallow g3 4m shorter"
+  expect_remedy(order, lines, """
+    We can make it if these give:
+
+    line 10  g4: s4 6m to 20m after s3  4m shorter
+    line 7   g1: s1 7m to 20m after s0  3m shorter
+
+    step  earliest  latest  slack
+    s0    06:00     06:00   0m
+    s2    06:17     06:17   0m
+    s4    06:33     06:33   0m
+    s1    06:07     06:07   0m
+    s3    06:27     06:27   0m
+    s5    06:43     06:43   0m
+    """)
+}
