@@ -9,13 +9,15 @@ answer() {
   code=0
   timeout 10 "$PROGRAM" order > out || code=$?
   [ "$code" = 1 ] || { echo "listed by $1: exit $code"; exit 1; }
-  sed '1,/^Settled/d' out | tr -s ' ' | sort > "$2"
+
+  # The line that has a step's hours moves with the listing.
+  sed '1,/^Settled/d; / hours: /s/^line [0-9]*//' out | tr -s ' ' | sort > "$2"
 }
 
 expect_same_answer() {
   answer i in_order
   grep -q "$1" in_order
-  for listing in 'i % 2 * 1000 + i'; do
+  for listing in 'i % 2 * 1000 + i' '-i' 'rand() * 1000000'; do
     answer "$listing" listed
     cmp in_order listed
   done
@@ -38,3 +40,18 @@ awk 'BEGIN {
   for (i = 1; i <= 50; i++) print "allow g" i " 4m shorter"
 }' > requirements
 expect_same_answer ' g50: s101 at least 27m after s98 3m shorter$'
+
+echo 'the line, with no plan'
+sed 's/19:11/19:09/' line > requirements
+expect_same_answer '^Even with .* miss by 1m.$'
+
+echo 'the line, with "exactly" gaps that move by blocks'
+sed 's/10m to 20m/exactly 10m/; s/shorter/& in blocks of 2m/' line > requirements
+expect_same_answer ' g150: s150 exactly 6m after s149 4m shorter$'
+
+echo 'the line, hidden among loose gaps that skip steps'
+awk 'BEGIN {
+  srand(2)
+  for (i = 2; i < 1000; i += 2) print "x" i ": s" i " at least 1m after s" int(rand() * i)
+}' | cat - line > requirements
+expect_same_answer ' g150: s150 7m to 20m after s149 3m shorter$'
