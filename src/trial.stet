@@ -1,25 +1,53 @@
 // Asks fresh nodes "what if?", about requirements that may not be those in force.
+import graph
+import ./finding { Window }
 import ./network { Network }
 import ./requirement { Link, Requirement, is_workable }
 import ./verdict { Verdict, Windows }
 
-// The nodes take turns to report, down the list of steps and back up, and no message is lost or
-// late. So a bound can cross the whole order in one pass, where the simulator needs a tick a step.
+// The nodes take turns to report, and no message is lost or late. If the turns follow the gaps, a
+// bound crosses the whole order in one pass, where the simulator needs a tick a step.
 pub fn settle(requirements: [Requirement], step_count: Size) -> Verdict {
   proved require every requirement in requirements { requirement.is_among(step_count) }
   claim result.is_right_for(requirements, step_count)
 
   var network = Network(step_count, requirements)
+  take_turns(edit network, List.filled_by(step_count, step => step))
   loop {
     if Verdict.of(network) is some(verdict) { return verdict }
-    for step in 0..step_count { take_turn(edit network, step) }
-    for step in reverse 0..step_count { take_turn(edit network, step) }
+    take_turns(edit network, along_tight_gaps(network, window => window.earliest()))
+    take_turns(edit network, along_tight_gaps(network, window => window.latest()))
   }
 }
 
-fn take_turn(edit network: Network, step: Size) {
-  network.send(step)
-  while not network.in_flight.is_empty() { network.deliver(0) }
+// Goes down the list of steps, and back up.
+fn take_turns(edit network: Network, steps: [Size]) {
+  for step in steps + steps.reversed() {
+    network.send(step)
+    while not network.in_flight.is_empty() { network.deliver(0) }
+  }
+}
+
+// Lists the steps along the gaps that have no slack at this end of their windows, since those
+// pass a new bound on. Once there's a conflict, it only has to spread down the order's own list.
+fn along_tight_gaps(network: Network, end: fn(Window) -> Int) -> List<Size> {
+  steps = network.nodes.map(node => node.step)
+  var times = List<Int>()
+  for node in network.nodes {
+    :window(window) = node.finding else return steps
+    times.push(end(window))
+  }
+
+  tight = graph.Graph.of(network.nodes, (edges, node) => {
+    for link in node.links {
+      if link.from == :step(node.step) and link.to is :step(next) {
+        if times[node.step] + link.minutes >= times[next] { edges.add(next) }
+      }
+    }
+  })
+
+  // allow(slow-guard): checking the steps costs less than visiting them.
+  tight.postorder(steps).map(step => step)
 }
 
 // The windows of requirements that are known to be workable.
