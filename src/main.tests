@@ -838,3 +838,37 @@ test "a plan follows the gaps, however the steps are listed" with scenarios {
     s5    06:43     06:43   0m
     """)
 }
+
+test "allowances that aren't needed have no row" with scenarios {
+  var parcels = ""
+  for at, minutes in [30, 90, 60, 70, 30] {
+    blocks = if at == 3 { " in blocks of 15m" } else { "" }
+    parcels.add("""
+      step parcel{at} 08:00 to 20:00
+      driving{at}: parcel{at} at least {minutes}m after truck
+      promise{at}: parcel{at} by 13:00
+      allow promise{at} 2h later{blocks}
+
+      """)
+  }
+
+  truck = "step truck 06:00 to 18:00\ndeparture: truck at 12:00"
+  expect_remedy(
+    truck,
+    "{parcels}allow departure 1h earlier",
+    """
+      We can make it if these give:
+
+      line 9   promise1: parcel1 by 13:30  30m later
+      line 17  promise3: parcel3 by 13:15  15m later
+
+      step     earliest  latest  slack
+      truck    12:00     12:00   0m
+      parcel0  12:30     13:00   30m
+      parcel1  13:30     13:30   0m
+      parcel2  13:00     13:00   0m
+      parcel3  13:10     13:15   5m
+      parcel4  12:30     13:00   30m
+      """,
+  )
+}
