@@ -45,3 +45,19 @@ expect_plan 1 'parcel0 by 13:30 30m later'
 
 line '10m to 20m' 22:27+6 'allow g@ 4m shorter\nallow s@ hours 1h later'
 expect_plan 1 's1 7m to 20m after s0 3m shorter'
+
+# It mustn't matter which allowances are needed, how many are, or which ends they move.
+for late in '1 i == 1999' '286 i % 7 == 4' '2000 i >= 0'; do
+  count=${late%% *}
+  parcels "${late#* }" 'allow promise@ 2h later in blocks of 20m'
+  expect_plan "$count" 'parcel1999 by 13:40 40m later'
+
+  parcels "${late#* }" 'allow driving@ 1h shorter\nallow parcel@ hours 1h earlier'
+  expect_plan "$count" 'parcel1999 at least 1h after truck 30m shorter'
+done
+
+line '10m to 20m' 03:55+4 'allow g@ 4m shorter\nallow g@ 4m longer'
+expect_plan 999 's999 7m to 20m after s998 3m shorter'
+
+line 'exactly 10m' 03:55+4 'allow g@ 4m shorter in blocks of 2m'
+expect_plan 999 's999 exactly 6m after s998 4m shorter'
