@@ -143,6 +143,16 @@ pub fn Give.side(self) -> Link {
   @direction.side_of(@requirement) else panic("only an end that's there can give")
 }
 
+// The side once it has given.
+pub fn Give.moved_side(self) -> Link {
+  claim every schedule: [Int] {
+    result.minutes - result.span_in(schedule) == @overrun(schedule) - @minutes
+  }
+
+  side = @side()
+  Link { ..side, minutes: side.minutes - @minutes }
+}
+
 fn Give.moves(self, end: End, requirement: Requirement) -> Bool {
   @direction.end == end and @requirement == requirement
 }

@@ -1,8 +1,9 @@
 // After a "No": the least that has to give for the whole order to be workable.
 import ./allowance { Give, all_in_full, allows_no_end_twice, are_ends_of, widened, works_if }
+import ./draft { Draft }
 import ./order { Order }
-import ./requirement { Requirement, is_workable }
-import ./trial { closest_schedule, settle, windows_of }
+import ./requirement { Link, Requirement, is_workable }
+import ./trial { settle, windows_of }
 import ./verdict { Reason, Windows, is_one_loop, is_real_conflict }
 
 // A plan has a give for each allowance that applies, with 0 minutes if it isn't used.
@@ -99,16 +100,20 @@ fn search(requirements: [Requirement], allowed: [Give], step_count: Size) -> Rem
   claim result.is_right_for(requirements, allowed, step_count)
   claim if result is :no_plan(reasons) { is_real_conflict(reasons, widened(requirements, allowed)) }
 
-  if settle(widened(requirements, allowed), step_count) is :conflict(reasons) {
-    prove every plan: [Give] { not is_a_plan(plan, requirements, allowed) } by {
-      using_all_loses_nothing(plan, requirements, allowed)
-    }
+  widest = widened(requirements, allowed)
+  var draft = match settle(widest, step_count) {
+    :workable(windows) => Draft(widest, windows.earliest)
+    :conflict(reasons) => {
+      prove every plan: [Give] { not is_a_plan(plan, requirements, allowed) } by {
+        using_all_loses_nothing(plan, requirements, allowed)
+      }
 
-    return :no_plan(reasons)
+      return :no_plan(reasons)
+    }
   }
 
-  var plan = least_plan(requirements, allowed, step_count)
-  required = move_whole_or_stretch(edit plan, requirements, step_count)
+  var plan = least_plan(edit draft, requirements, allowed)
+  required = move_whole_or_stretch(edit plan, edit draft, requirements)
   windows = windows_of(required, step_count)
   proof needed_is_least(plan, requirements, allowed)
   prove every schedule: [Int] {
@@ -121,26 +126,25 @@ fn search(requirements: [Requirement], allowed: [Give], step_count: Size) -> Rem
 }
 
 // Starts with every allowance used in full, and cuts each back as far as it can go, last first.
-fn least_plan(requirements: [Requirement], allowed: [Give], step_count: Size) -> List<Give> {
-  proved require every requirement in requirements { requirement.is_among(step_count) }
+fn least_plan(edit draft: Draft, requirements: [Requirement], allowed: [Give]) -> List<Give> {
+  proved require every requirement in requirements { requirement.is_among(draft.schedule.size) }
   proved require are_ends_of(allowed, requirements)
-  proved require is_a_plan(allowed, requirements, allowed)
+  proved require is_within(allowed, allowed) and is_draft_of(draft, allowed, requirements)
+  claim is_draft_of(draft, result, requirements) and draft.schedule.size == old draft.schedule.size
   claim is_a_plan(result, requirements, allowed)
   claim every at, give in result { give.stretches == allowed[at].stretches }
   claim every at in 0..result.size { is_needed(at, result, requirements, allowed) }
 
   var plan = copy allowed
   for at in reverse 0..plan.size {
-    invariant is_a_plan(plan, requirements, allowed)
+    invariant is_within(plan, allowed) and is_draft_of(draft, plan, requirements)
     invariant every waiting in 0..at { plan[waiting] == allowed[waiting] }
 
     // Cutting back an earlier give never lets a later one do with less.
     invariant every done in at..plan.size { is_needed(done, plan, requirements, allowed) }
 
-    side = plan[at].side()
-    schedule = closest_schedule(side, widened(requirements, plan), step_count)
-    plan[at].minutes = side.missed_by(schedule).round_up(plan[at].block)
-    prove works_if(plan, schedule, requirements)
+    plan[at].minutes = draft.approach(plan[at].side()).round_up(plan[at].block)
+    draft.add(plan[at].moved_side())
     prove is_needed(at, plan, requirements, allowed)
   }
 
@@ -151,12 +155,13 @@ fn least_plan(requirements: [Requirement], allowed: [Give], step_count: Size) ->
 // to stretch instead. Returns what the plan then requires.
 fn move_whole_or_stretch(
   edit plan: List<Give>,
+  edit draft: Draft,
   requirements: [Requirement],
-  step_count: Size,
 ) -> List<Requirement> {
+  spec step_count = (old draft).schedule.size
   proved require every requirement in requirements { requirement.is_among(step_count) }
   proved require are_ends_of(plan, requirements) and every give in plan { not give.stretches }
-  proved require any schedule: [Int] { works_if(plan, schedule, requirements) }
+  proved require is_draft_of(draft, plan, requirements)
   claim has_same_amounts(plan, old plan)
   claim every requirement in result { requirement.is_among(step_count) }
   claim any schedule: [Int] { is_workable(schedule, result) }
@@ -172,6 +177,7 @@ fn move_whole_or_stretch(
   var required = widened(requirements, plan)
   for at in 0..plan.size {
     invariant every requirement in required { requirement.is_among(step_count) }
+    invariant every schedule: [Int] { draft.allows(schedule) == is_workable(schedule, required) }
     invariant every schedule: [Int] {
       is_workable(schedule, required)
         == (works_if(old plan, schedule, requirements)
@@ -183,14 +189,25 @@ fn move_whole_or_stretch(
     }
 
     if not plan[at].can_overshoot() { continue }
-    moved = required + [plan[at].amended()]
-    match settle(moved, step_count) {
-      :workable(_) => required = moved
-      :conflict(_) => plan[at].stretches = true
+
+    // The other end follows if a schedule can go all the way to the one that moved.
+    side = plan[at].moved_side()
+    other_side = Link { ..side, from: side.to, to: side.from, minutes: -side.minutes }
+    if draft.approach(other_side) == 0 {
+      draft.add(other_side)
+      required.push(plan[at].amended())
+    } else {
+      plan[at].stretches = true
     }
   }
 
   required
+}
+
+spec fn is_draft_of(draft: Draft, plan: [Give], requirements: [Requirement]) -> Bool {
+  every schedule: [Int] {
+    draft.allows(schedule) == works_if(plan, schedule, requirements)
+  }
 }
 
 spec fn has_same_amounts(plan: [Give], other: [Give]) -> Bool {

@@ -60,11 +60,15 @@ pub spec fn Link.span_in(self, schedule: [Int]) -> Int {
   time_of(schedule, @to) - time_of(schedule, @from)
 }
 
-// It's 0 if the schedule meets the link.
-pub fn Link.missed_by(self, schedule: [Int]) -> Int {
+// It's negative if the schedule misses the link.
+pub fn Link.slack_in(self, schedule: [Int]) -> Int {
   start = if @from is :step(step) { schedule[step] } else { 0 }
   end = if @to is :step(step) { schedule[step] } else { 0 }
-  max(start + @minutes - end, 0)
+  end - start - @minutes
+}
+
+pub spec fn Link.is_among(self, step_count: Int) -> Bool {
+  @from.is_among(step_count) and @to.is_among(step_count)
 }
 
 pub spec fn Link.joins(self, from: Point, to: Point) -> Bool { @from == from and @to == to }

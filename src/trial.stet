@@ -2,7 +2,7 @@
 import graph
 import ./finding { Window }
 import ./network { Network }
-import ./requirement { Link, Requirement, is_workable }
+import ./requirement { Requirement, is_workable }
 import ./verdict { Verdict, Windows }
 
 // The nodes take turns to report, and no message is lost or late. If the turns follow the gaps, a
@@ -62,49 +62,4 @@ pub fn windows_of(requirements: [Requirement], step_count: Size) -> Windows {
   }
 
   windows
-}
-
-// Of all the workable schedules, one that comes closest to meeting `link`. That has the link's
-// end as late as it can be, and then its start as early as it can be.
-pub fn closest_schedule(link: Link, requirements: [Requirement], step_count: Size) -> List<Int> {
-  proved require every requirement in requirements { requirement.is_among(step_count) }
-  proved require any schedule: [Int] { is_workable(schedule, requirements) }
-  proved require link.from.is_among(step_count) and link.to.is_among(step_count)
-  claim is_workable(result, requirements)
-  claim every schedule: [Int] {
-    if is_workable(schedule, requirements) { link.span_in(schedule) <= link.span_in(result) }
-  }
-
-  windows = windows_of(requirements, step_count)
-  :step(step) = link.to else return windows.earliest
-  if link.from is :midnight { return windows.latest }
-
-  held_back = Requirement {
-    name: "",
-    line: 0,
-    from: :midnight,
-    to: link.to,
-    least: windows.latest[step],
-    most: none,
-  }
-
-  narrowed = requirements + [held_back]
-  closest = windows_of(narrowed, step_count).earliest
-
-  // Any workable schedule can be put off until the link's end is that late. Its start moves no
-  // further than its end does, so that loses nothing.
-  prove every schedule: [Int] {
-    if is_workable(schedule, requirements) { link.span_in(schedule) <= link.span_in(closest) }
-  } by {
-    spec delay = windows.latest[step] - (schedule.get(step) else 0)
-    spec later = put_off(schedule, delay, windows.latest)
-    prove is_workable(later, narrowed)
-  }
-
-  closest
-}
-
-// Each step stops at its latest time.
-spec fn put_off(schedule: [Int], delay: Int, latest: [Int]) -> [Int] {
-  range_list(0, latest.size).map(step => min((schedule.get(step) else 0) + delay, latest[step]))
 }
