@@ -91,8 +91,27 @@ fn Draft.delays_after(self, start: Point, minutes: Int) -> List<Int> {
 
   // A delay only shrinks as it's passed on. So if the longest goes first, each point goes once.
   while waiting.pop(is_longer) is some(delay) {
+    invariant delays[slot_of(start)] >= minutes and @are_forced(delays, start, minutes)
+    invariant (every other in waiting.items() { other.minutes > 0 })
+      and every other in delays { other >= 0 }
+    invariant every slot in 0..delays.size {
+      @has_passed_on(slot, delays) or waiting.items().has(Delay { slot, minutes: delays[slot] })
+    }
+
     if delay.minutes != delays[delay.slot] { continue }
-    for link in @links_from[delay.slot] {
+    links = @links_from[delay.slot]
+    for at, link in links {
+      invariant delays[slot_of(start)] >= minutes and @are_forced(delays, start, minutes)
+      invariant (every other in waiting.items() { other.minutes > 0 })
+        and every other in delays { other >= 0 }
+      invariant delays[delay.slot] == delay.minutes
+      invariant every done in links[..at] { @still_meets(done, delays) }
+      invariant every slot in 0..delays.size {
+        slot == delay.slot
+          or @has_passed_on(slot, delays)
+          or waiting.items().has(Delay { slot, minutes: delays[slot] })
+      }
+
       next = Delay { slot: slot_of(link.to), minutes: delay.minutes - link.slack_in(@schedule) }
       if next.minutes > delays[next.slot] {
         delays[next.slot] = next.minutes
@@ -111,10 +130,15 @@ fn is_longer(one: Delay, other: Delay) -> Bool { one.minutes > other.minutes }
 // With these delays, every link from the point in `slot` is still met.
 spec fn Draft.has_passed_on(self, slot: Int, delays: [Int]) -> Bool {
   links = @links_from.get(slot) else return true
-  every link in links {
-    (delays.get(slot) else 0) + link.minutes - link.span_in(@schedule)
-      <= (delays.get(slot_of(link.to)) else 0)
-  }
+  every link in links { @still_meets(link, delays) }
+}
+
+spec fn Draft.still_meets(self, link: Link, delays: [Int]) -> Bool {
+  @delayed(link.from, delays) + link.minutes <= @delayed(link.to, delays)
+}
+
+spec fn Draft.delayed(self, point: Point, delays: [Int]) -> Int {
+  time_of(@schedule, point) + (delays.get(slot_of(point)) else 0)
 }
 
 // Measured from `start`, no schedule within the limits has a delayed point any earlier.
