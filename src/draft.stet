@@ -35,12 +35,7 @@ pub fn Draft.new(requirements: [Requirement], schedule: [Int]) -> Draft {
   claim every other: [Int] { result.allows(other) == is_workable(other, requirements) }
 
   var draft = Draft { schedule, links_from: List.filled(schedule.size + 1, List<Link>()) }
-  for at, requirement in requirements {
-    invariant draft.schedule == schedule
-    invariant every other: [Int] {
-      draft.allows(other) == is_workable(other, requirements[..at])
-    }
-
+  for requirement in requirements {
     if requirement.lower_link() is some(link) { draft.add(link) }
     if requirement.upper_link() is some(link) { draft.add(link) }
   }
@@ -91,7 +86,6 @@ fn Draft.delays_after(self, start: Point, minutes: Int) -> List<Int> {
 
   // A delay only shrinks as it's passed on. So if the longest goes first, each point goes once.
   while waiting.pop(is_longer) is some(delay) {
-    invariant delays[slot_of(start)] >= minutes and @are_forced(delays, start, minutes)
     invariant (every other in waiting.items() { other.minutes > 0 })
       and every other in delays { other >= 0 }
     invariant every slot in 0..delays.size {

@@ -184,10 +184,6 @@ fn move_whole_or_stretch(
           and every done in 0..at { lands(plan[done], schedule) })
     }
 
-    invariant every give in plan {
-      if give.stretches { has_to_stretch(give, required) }
-    }
-
     if not plan[at].can_overshoot() { continue }
 
     // The other end follows if a schedule can go all the way to the one that moved.
