@@ -1,7 +1,7 @@
 # Notes
 
 ## Open questions
-- **What should happen when a block carries an `at` or an `exactly` too far?** Say `truck at 12:00` has to be 10m earlier, in blocks of 30m, and the truck's hours start at 11:45. Moved whole, to `at 11:30`, the plan wouldn't work (rule 8), yet there's no remaining conflict to show (rule 2). So in just that case only the allowed end moves: the row says `from 11:30 to 12:00`, and the truck's window is 11:45 to 11:50. If such a truck can only leave on a block, we'd have to look for a plan that uses more of the other allowances. That needs new words for when there's none, and can't be promised in ten seconds, since `exactly` gaps make it a subset-sum problem.
+None.
 
 ## Rules that must always hold
 1. Tightening never removes a minute that belongs to a workable schedule.
@@ -31,6 +31,7 @@
 - Only the state after the last change is answered. A conflict that a change mended shows only in the trace.
 - A range that ends before it starts, or a gap from a step to itself, is a mistake in the order, and not a conflict.
 - A line ends with LF or CR LF. A comment with text after any other line break, such as a bare CR, is a mistake in the order.
+- White space is a space, a tab, a form feed or a CR. Anything else, such as a no-break space, is part of a word, so a comment can't start right after it.
 - A time or a duration can be up to a billion minutes, and a tick up to 2^56. Loss stops at 99%, since nothing would settle at 100%, and the average delay at 100 ticks.
 - A delivered message may leave a copy on the network, which can be lost, late or repeated in its turn. Repeats stop at 99%, since no message would ever leave at 100%.
 - An allowance or a block is a duration like any other, so one of over a billion minutes is a mistake in the order.

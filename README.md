@@ -94,10 +94,11 @@ The plan uses the least that it can of the last allowance, then of the one befor
 - For times and hours, `earlier` moves the start and `later` the end. For gaps, `shorter` moves the lower limit and `longer` the upper. An end stops at `00:00` on the first day, at `0m`, and at a billion minutes.
 - An `allow` line may stand anywhere that its requirement is in force, even among the changes, and starts no round. The requirement has to have that end, and no other allowance in that direction.
 - An allowance outlasts a `change`, and counts from the final numbers. It doesn't apply if the final requirement has no such end. A `withdraw` ends it for good.
+- **If you carry out a plan, reduce its `allow` lines.** After a `change` to the plan's numbers, each allowance is offered afresh. So a promise that was allowed `1h later`, and has been put back that hour, may be put back another.
 - Any `allow` line may end with `in blocks of 30m`, or another duration of at least `1m`, which is the same as leaving it out. The allowance has to be a whole number of blocks, as `0m` is.
 - A plan uses whole blocks, or none, counted from the requirement's final numbers and not from the hour: in blocks of `15m`, a promise of `13:10` goes to `13:25`, then `13:40`. When a block is more than enough, an allowance that's listed before it may give less.
 - A block that would take an end past where it stops can't be used. "Used in full" means with every block that can be.
-- A block can carry an `at` or an `exactly` past every minute that works. Then only the allowed end moves, and the row is a range. If `truck at 12:00` gives a block of `1h`, but its hours start at 11:15, the row says `truck from 11:00 to 12:00`, and the windows say which of those minutes work.
+- A block can carry an `at` or an `exactly` past every minute that works. Then only the allowed end moves, and the row is a range. If `truck at 12:00` gives a block of `1h`, but its hours start at 11:15, the row says `truck from 11:00 to 12:00`, and the windows say which of those minutes work. Blocks measure what's booked, so the step itself may fall between them.
 
 If there's no plan, you're told "Even with every allowance used in full, these can't all hold", and shown one remaining conflict, with each requirement widened as far as it's allowed. After a "Yes", or if no allowance applies, nothing is added.
 
@@ -111,7 +112,7 @@ Each node follows the rules in [src/node.stet](src/node.stet):
 
 The simulator stops when all the changes have happened and every node's latest report has been acknowledged.
 
-To find a plan, [src/plan.stet](src/plan.stet) uses every allowance in full, and then cuts each one back, last first. For each it asks fresh nodes at most two questions, however large the allowance is, and a third to see whether an `at` or an `exactly` can move whole by its blocks. Those nodes follow the same rules, but lose no message, and aren't traced.
+To find a plan, [src/plan.stet](src/plan.stet) asks fresh nodes whether the order is workable with every allowance used in full. If so, it takes one of their schedules as a draft ([src/draft.stet](src/draft.stet)), and cuts each allowance back, last first, adjusting the draft to fit. Fresh nodes then find the plan's windows. Those nodes follow the same rules, but take turns along their gaps, lose no message, and aren't traced.
 
 ## What's proved
 
@@ -130,10 +131,12 @@ These hold for any order and any changes, whichever messages are lost, repeated 
 - **A plan is the least.** Any other plan in whole blocks uses more of the last allowance on which the two differ. The network's options play no part in it.
 - **We're told that there's no plan only when there's none.** The remaining conflict is real, is one loop and adds up, as above, for the widened numbers.
 
-Those proofs start from the order as it was read, and stop at the answer's numbers, before they're put into words. They say nothing of a run that panics or never ends. Of the reading, just three things are proved:
+Those proofs start from the order as it was read, and stop at the answer's numbers, before they're put into words. They say nothing of a run that panics or never ends. Of the reading, just five things are proved:
 
 - An order has steps, and names no step that it doesn't have.
 - No requirement has two allowances in the same direction.
+- An order is refused if a `#` touches the word before it, outside a comment.
+- A word whose days have a leading zero is never read as a time. That the order is then refused, wherever the time stands, is only tested.
 - The requirement that's made from a gap's words, `B ... after A`, never lets B come before A, unless it's worded with `by`. Splitting a line into those words, and putting that requirement in the order, are only tested.
 
 **Checked on every run:** every step has hours, a gap joins two different steps, no range ends before it starts, and an allowance is a whole number of its blocks. The parser refuses an order that breaks these, and the program would panic if one got past it.
@@ -145,10 +148,19 @@ Those proofs start from the order as it was read, and stop at the answer's numbe
 - Which allowances apply: which end each direction names, whether the final requirement has that end, and that a `withdraw` ends an allowance. The proofs about plans, and about there being none, rely on that.
 - That a plan is printed only after a "No". Thousands of plans are also compared with trying every plan, and their printed rows with what the order said, both with blocks and without.
 - Which of two requirements moves whole, if they can't both.
+- Speed. Scripts give ten seconds each to large orders that are listed in several ways, have an allowance on everything, or change everything at once.
 - That the simulator loses, delays, reorders and repeats messages as it's asked to, and makes each change at its tick.
 
 The owner has decided that tests are enough for settling, reading and wording.
 
 An order of 1,000 steps in a line takes under a second on the default network. Every bound carries its whole chain, so 4,000 take about 16 s and 800 MB. Other networks can be much slower: the 1,000 take about 12 s with `--loss 0 --delay 1`, and minutes with `--loss 0 --repeat 99`.
 
-A plan for 200 steps in a line with 50 allowances takes about 0.1 s, or up to about 2 s if the steps aren't listed in the line's order. For 4,000 steps in order, it takes about 40 s. If all 50 move an `exactly` by blocks, it takes up to about half as long again.
+A plan adds little to the time that its "No" takes. On the default network:
+
+| Order | Time |
+|-|-|
+| 1,000 steps in a line, with 50 allowances or with 2,000 | 0.3 s, or 0.6 s if they're shuffled or every other one is listed first |
+| 500 batches of a pick and a pack, listed either way, with 50 allowances | 0.4 s |
+| 2,000 parcels on one truck, with an allowance on each promise | 0.1 s, or 0.2 s if they're all needed |
+| 3,000 parcels on one truck, whose promises all change in one tick | 0.5 s |
+| 4,000 steps in a line, in order or shuffled, with 50 allowances | about 16 s, nearly all for the "No" |

@@ -38,7 +38,7 @@ code=0
 grep -q '^line 4  promise: last by 10:40+694444  16666666h39m later$' out
 
 # 200 steps in a line, with 50 allowances of the largest size, have to take under ten seconds. With
-# a stride of 77, the steps that share a gap are listed far apart, which is much slower.
+# a stride of 77, the steps that share a gap are listed far apart.
 for stride in 1 77; do
   awk -v stride=$stride 'BEGIN {
     for (i = 0; i < 200; i++) print "step s" (i * stride % 200) " 00:00 to 00:00+600000"
