@@ -1,5 +1,5 @@
 // These tests run the real main on a simulated machine.
-import server/scenarios { CommandResult, run_command, start_command }
+import server/scenarios { CommandResult, run_command, start_command, write_file }
 
 const groceries: [u8] = embed "../examples/groceries.order"
 const later_truck: [u8] = embed "../examples/later-truck.order"
@@ -870,5 +870,170 @@ test "allowances that aren't needed have no row" with scenarios {
       parcel3  13:10     13:15   5m
       parcel4  12:30     13:00   30m
       """,
+  )
+}
+
+test "an 'at' that stretches offers only the minutes that work" with scenarios {
+  order = late_truck.replace("09:00", "11:15") + "\nallow departure 2h earlier in blocks of 1h"
+  expect_output(order, "", 1, """
+    No. These requirements can't all hold, and miss by 30m.
+
+    line 4  departure: truck at 12:00                    so truck is no earlier than 12:00
+    line 3  driving: deliver 1h30m to 2h30m after truck  so deliver is no earlier than 13:30
+    line 5  promise: deliver by 13:00                    but deliver is due by 13:00
+
+    Settled in round 1 at tick 27. Messages: 8 delivered, 3 lost.
+
+    We can make it if these give:
+
+    line 4  departure: truck from 11:00 to 12:00  1h earlier
+
+    step     earliest  latest  slack
+    truck    11:15     11:30   15m
+    deliver  12:45     13:00   15m
+    """)
+}
+
+test "one plan can move a gap whole by a block, stretch the next, and move a third by minutes"
+    with scenarios {
+  order = """
+    step pick 06:00 to 06:00
+    step pack 06:00 to 12:00
+    step chill 07:10 to 07:15
+    step truck 07:22 to 18:00
+    picking: pack exactly 20m after pick
+    packing: chill exactly 20m after pack
+    cooling: truck exactly 5m after chill
+    allow picking 20m longer in blocks of 20m
+    allow packing 20m longer in blocks of 20m
+    allow cooling 10m longer
+    """
+  expect_output(order, "", 1, """
+    No. These requirements can't all hold, and miss by 30m.
+
+    line 3  chill hours: chill from 07:10 to 07:15  so chill is no earlier than 07:10
+    line 6  packing: chill exactly 20m after pack   so pack is no earlier than 06:50
+    line 5  picking: pack exactly 20m after pick    so pick is no earlier than 06:30
+    line 1  pick hours: pick at 06:00               but pick is due by 06:00
+
+    Settled in round 1 at tick 39. Messages: 28 delivered, 9 lost.
+
+    We can make it if these give:
+
+    line 5  picking: pack exactly 40m after pick   20m longer
+    line 6  packing: chill 20m to 40m after pack   20m longer
+    line 7  cooling: truck exactly 7m after chill  2m longer
+
+    step   earliest  latest  slack
+    pick   06:00     06:00   0m
+    pack   06:40     06:40   0m
+    chill  07:15     07:15   0m
+    truck  07:22     07:22   0m
+    """)
+}
+
+test "an allowance that has been spent is offered afresh" with scenarios {
+  lines = """
+    allow promise 1h later
+    tick 5 change promise: deliver by 14:00
+    tick 6 change departure: truck at 13:30
+    """
+  expect_output("{late_truck}\n{lines}", "", 1, """
+    No. These requirements can't all hold, and miss by 1h.
+
+    line 8  departure: truck at 13:30                    so truck is no earlier than 13:30
+    line 3  driving: deliver 1h30m to 2h30m after truck  so deliver is no earlier than 15:00
+    line 7  promise: deliver by 14:00                    but deliver is due by 14:00
+
+    Settled in round 2 at tick 32. Messages: 12 delivered, 4 lost.
+
+    We can make it if these give:
+
+    line 7  promise: deliver by 15:00  1h later
+
+    step     earliest  latest  slack
+    truck    13:30     13:30   0m
+    deliver  15:00     15:00   0m
+    """)
+}
+
+test "nothing follows a no if the only allowance is for a time that has become a gap"
+    with scenarios {
+  lines = """
+    allow promise 9h later
+    tick 2 change promise: deliver by 1h after truck
+    """
+  expect_output("{late_truck}\n{lines}", "", 1, """
+    No. These requirements can't all hold, and miss by 30m.
+
+    line 3  driving: deliver 1h30m to 2h30m after truck  so deliver is no earlier than 1h30m after truck
+    line 7  promise: deliver by 1h after truck           but deliver is due by 1h after truck
+
+    Settled in round 2 at tick 30. Messages: 12 delivered, 4 lost.
+    """)
+}
+
+test "an overnight order is read from a file, and traced through two changes in one tick"
+    with scenarios {
+  order = """
+    step pack 22:00 to 03:00+1
+    step truck 23:00 to 06:00+1
+    loading: truck 30m to 2h after pack
+    departure: truck at 23:30
+    tick 1 withdraw departure
+    tick 1 add night: truck at 01:15+1
+    """
+  output = """
+    tick 1    withdrawn  departure
+    tick 1    required   night: truck at 01:15+1
+    tick 2    delivered  truck -> pack: #3, round 3, 01:15+1 to 01:15+1
+    tick 2    outdated   truck -> pack: #1, round 1, 23:30 to 23:30
+    tick 2    outdated   pack -> truck: #1, round 1, 22:00 to 03:00+1
+    tick 3    delivered  truck -> pack: got #1
+    tick 4    lost       pack -> truck: got #1
+    tick 5    delivered  pack -> truck: got #3
+    tick 9    delivered  pack -> truck: #3, round 3, 23:15 to 00:45+1
+    tick 11   delivered  truck -> pack: got #3
+    tick 11   delivered  pack -> truck: #3, round 3, 23:15 to 00:45+1
+
+    Yes, we can still make it.
+
+    step   earliest  latest   slack
+    pack   23:15     00:45+1  1h30m
+    truck  01:15+1   01:15+1  0m
+
+    Settled in round 3 at tick 11. Messages: 8 delivered, 1 lost.
+    """
+  with_tool(() => {
+    write_file("night.order", order)
+    expect run_command("night.order --trace --seed 3 --delay 2")
+      == CommandResult { stdout: "{output}\n" }
+  })
+}
+
+test "an end can't have two allowances, even if only one is in blocks" with scenarios {
+  lines = """
+    allow promise 1h later in blocks of 15m
+    allow promise 10m later
+    """
+  expect_mistake("{late_truck}\n{lines}", "line 7: 'promise' is already allowed to be later")
+}
+
+test "an allowance may follow a change, but a requirement may not" with scenarios {
+  lines = """
+    tick 5 withdraw promise
+    allow truck hours 1h earlier in blocks of 30m
+    slot: deliver by 14:00
+    """
+  expect_mistake(
+    "{late_truck}\n{lines}",
+    "line 8: changes have to come last, in the order of their ticks",
+  )
+}
+
+test "a mistake in the block is reported before one earlier in its line" with scenarios {
+  expect_mistake(
+    "{late_truck}\nallow promise 50m sooner in blocks of 0m",
+    "line 6: a block has to be at least 1m",
   )
 }
