@@ -77,15 +77,23 @@ pub spec fn stretches_only_if_needed(plan: [Give], requirements: [Requirement]) 
   }
 }
 
+// Each of the order's allowances that applies, used in full.
+pub spec fn allowed_by(order: Order) -> [Give] {
+  require order.is_well_formed()
+
+  order.allowances.filter_map(allowance => allowance.in_full(order.final_requirements()))
+}
+
 // Returns none if no allowance applies.
 pub fn Remedy.of(order: Order) -> Remedy? {
   proved require order.is_well_formed() and allows_no_end_twice(order.allowances)
-  spec in_force = order.final_requirements()
-  spec in_full = order.allowances.filter_map(allowance => allowance.in_full(in_force))
-  claim (result is none) == in_full.is_empty()
-  claim if result is some(remedy) { remedy.is_right_for(in_force, in_full, order.steps.size) }
+  claim (result is none) == allowed_by(order).is_empty()
+  claim if result is some(remedy) {
+    remedy.is_right_for(order.final_requirements(), allowed_by(order), order.steps.size)
+  }
+
   claim if result is some(:no_plan(reasons)) {
-    is_real_conflict(reasons, widened(in_force, in_full))
+    is_real_conflict(reasons, widened(order.final_requirements(), allowed_by(order)))
   }
 
   if order.allowances.is_empty() { return none }

@@ -21,23 +21,24 @@ fn search(requirements: [Requirement], allowed: [Give], step_count: Size) -> Rem
   }
 
   var plan = least_plan(edit draft, requirements, allowed)
-  required = move_whole_or_stretch(edit plan, edit draft, requirements)
-  windows = windows_of(required, step_count)
+  move_whole_or_stretch(edit plan, edit draft, requirements)
+  prove works_if(plan, draft.schedule, requirements)
   proof needed_is_least(plan, requirements, allowed)
   prove every schedule: [Int] {
-    is_workable(schedule, as_printed(plan, requirements)) == is_workable(schedule, required)
+    is_workable(schedule, as_printed(plan, requirements)) == draft.allows(schedule)
   } by {
     moving_whole_loses_nothing(plan, requirements, allowed, schedule)
   }
 
-  :plan(plan, windows)
+  :plan(plan, windows_of(carried_out(plan, requirements), step_count))
 }
 
 // Starts with every allowance used in full, and cuts each back as far as it can go, last first.
 fn least_plan(edit draft: Draft, requirements: [Requirement], allowed: [Give]) -> List<Give> {
   proved require every requirement in requirements { requirement.is_among(draft.schedule.size) }
   proved require are_ends_of(allowed, requirements)
-  proved require is_within(allowed, allowed) and is_draft_of(draft, allowed, requirements)
+  proved require every give in allowed { give.is_in_whole_blocks() }
+  proved require is_draft_of(draft, allowed, requirements)
   claim is_draft_of(draft, result, requirements) and draft.schedule.size == old draft.schedule.size
   claim is_a_plan(result, requirements, allowed)
   claim every at, give in result { give.stretches == allowed[at].stretches }
@@ -59,55 +60,49 @@ fn least_plan(edit draft: Draft, requirements: [Requirement], allowed: [Give]) -
   plan
 }
 
-// A block may carry an `at` or an `exactly` so far that the order isn't workable, and then it has
-// to stretch instead. Returns what the plan then requires.
-fn move_whole_or_stretch(
-  edit plan: List<Give>,
-  edit draft: Draft,
-  requirements: [Requirement],
-) -> List<Requirement> {
-  spec step_count = (old draft).schedule.size
-  proved require every requirement in requirements { requirement.is_among(step_count) }
+// An `at` or an `exactly` that gives moves whole, unless a block would carry it past every minute
+// that works. Then it's marked to stretch into a range instead. The most willing are tried first.
+fn move_whole_or_stretch(edit plan: List<Give>, edit draft: Draft, requirements: [Requirement]) {
+  proved require every requirement in requirements { requirement.is_among(draft.schedule.size) }
   proved require are_ends_of(plan, requirements) and every give in plan { not give.stretches }
   proved require is_draft_of(draft, plan, requirements)
   claim has_same_amounts(plan, old plan)
-  claim every requirement in result { requirement.is_among(step_count) }
-  claim any schedule: [Int] { is_workable(schedule, result) }
   claim every schedule: [Int] {
-    is_workable(schedule, result)
+    draft.allows(schedule)
       == (works_if(plan, schedule, requirements) and every give in plan { lands(give, schedule) })
   }
 
   claim every give in plan {
-    if give.stretches { has_to_stretch(give, result) }
+    if give.stretches { has_to_stretch(give, draft) }
   }
 
-  var required = widened(requirements, plan)
   for at in 0..plan.size {
-    invariant every requirement in required { requirement.is_among(step_count) }
-    invariant every schedule: [Int] { draft.allows(schedule) == is_workable(schedule, required) }
     invariant every schedule: [Int] {
-      is_workable(schedule, required)
-        == (works_if(old plan, schedule, requirements)
-          and every done in 0..at { lands(plan[done], schedule) })
+      draft.allows(schedule)
+        == ((old draft).allows(schedule) and every done in 0..at { lands(plan[done], schedule) })
     }
 
+    // This also skips an `at` or an `exactly` in blocks of 1m, which always moves whole. The plan
+    // gives it no minute to spare, so every schedule already goes all the way to its new time.
     if not plan[at].can_overshoot() { continue }
 
     // The other end follows if a schedule can go all the way to the one that moved.
     side = plan[at].moved_side()
     other_side = Link { ..side, from: side.to, to: side.from, minutes: -side.minutes }
-    if draft.approach(other_side) == 0 {
-      draft.add(other_side)
-      required.push(plan[at].amended())
-    } else {
-      plan[at].stretches = true
-    }
+    if draft.approach(other_side) == 0 { draft.add(other_side) } else { plan[at].stretches = true }
   }
-
-  required
 }
 
+// What's required once the plan has been carried out.
+fn carried_out(plan: [Give], requirements: [Requirement]) -> List<Requirement> {
+  claim result == as_printed(plan, requirements)
+
+  used = plan.filter(give => give.minutes > 0)
+  untouched = requirements.filter(known => not used.any(give => give.requirement == known))
+  used.map(give => give.amended()) + untouched
+}
+
+// The draft's limits are the requirements, each widened by what it gives in this plan.
 spec fn is_draft_of(draft: Draft, plan: [Give], requirements: [Requirement]) -> Bool {
   every schedule: [Int] {
     draft.allows(schedule) == works_if(plan, schedule, requirements)
@@ -124,9 +119,9 @@ spec fn lands(give: Give, schedule: [Int]) -> Bool {
   if give.can_overshoot() and not give.stretches { give.overrun(schedule) == give.minutes }
 }
 
-spec fn has_to_stretch(give: Give, required: [Requirement]) -> Bool {
+spec fn has_to_stretch(give: Give, draft: Draft) -> Bool {
   give.can_overshoot() and every schedule: [Int] {
-    if is_workable(schedule, required) { give.overrun(schedule) != give.minutes }
+    if draft.allows(schedule) { give.overrun(schedule) != give.minutes }
   }
 }
 
