@@ -1,19 +1,31 @@
 // These tests run the real main on a simulated machine.
 import server/scenarios { CommandResult, run_command, start_command, write_file }
 
-const groceries: [u8] = embed "../examples/groceries.order"
-const later_truck: [u8] = embed "../examples/later-truck.order"
+const groceries: Str = embed "../examples/groceries.order"
+const mended_conflict: Str = embed "../examples/later-truck.order"
+
+// An order that misses its promise by 30m, unless it's given other times.
+fn late_truck(opens: Str = "09:00", departure: Str = "12:00", promise: Str = "13:00") -> Text {
+  """
+    step truck {opens} to 18:00
+    step deliver 08:00 to 20:00
+    driving: deliver 1h30m to 2h30m after truck
+    departure: truck at {departure}
+    promise: deliver by {promise}
+    """
+}
 
 fn with_tool(scene: fn()) {
-  scenarios.run(main, autostart: false, files: [("groceries", groceries.utf8_lossy())], scene)
+  scenarios.run(main, autostart: false, files: [("groceries", groceries)], scene)
 }
 
 fn run_groceries(more_lines: Str, options: Str = "") -> CommandResult {
-  run_command(options, input: groceries.utf8_lossy() + more_lines)
+  run_command(options, input: groceries + more_lines)
 }
 
-// Checks everything but the last line, which depends on the network.
-fn expect_answer(more_lines: Str, exit_code: u8, answer: Str) {
+// Adds lines to the groceries, and checks the answer on several networks. It leaves out the last
+// line, "Settled in ...", which depends on the network.
+fn expect_on_any_network(more_lines: Str, exit_code: u8, answer: Str) {
   with_tool(() => {
     for options in ["", "--loss 0 --delay 1", "--loss 90 --delay 20 --seed 5", "--repeat 80"] {
       ran = run_groceries(more_lines, options)
@@ -23,14 +35,37 @@ fn expect_answer(more_lines: Str, exit_code: u8, answer: Str) {
   })
 }
 
-fn expect_output(order: Str, options: Str, exit_code: u8, output: Str) {
+// Checks every line that one run prints.
+fn expect_whole_output(order: Str, options: Str, exit_code: u8, output: Str) {
   with_tool(() => {
     expect run_command(options, input: order) == CommandResult { exit_code, stdout: "{output}\n" }
   })
 }
 
+// First comes just what's printed if the `allow` lines are comments, and then `remedy`, if any.
+fn expect_remedy(order: Str, more_lines: Str, remedy: Str) {
+  input = "{order.trim_end()}\n{more_lines}"
+  ending = if remedy.is_empty() { "" } else { "\n{remedy}\n" }
+  with_tool(() => {
+    for options in ["", "--trace", "--loss 60 --repeat 30 --seed 7"] {
+      plain = run_command(options, input: input.replace("\nallow ", "\n# allow "))
+      expect plain.stderr == ""
+      expect run_command(options, input: input)
+        == CommandResult { ..plain, stdout: plain.stdout + ending }
+    }
+  })
+}
+
+// The order is refused with this message, and nothing else is printed.
+fn expect_mistake(order: [u8], message: Str) {
+  with_tool(() => {
+    expect run_command("", input: order)
+      == CommandResult { exit_code: 2, stderr: "makeit: {message}\n" }
+  })
+}
+
 test "a workable order prints its windows" with scenarios {
-  expect_answer("", 0, """
+  expect_on_any_network("", 0, """
     Yes, we can still make it.
 
     step     earliest  latest  slack
@@ -43,7 +78,7 @@ test "a workable order prints its windows" with scenarios {
 }
 
 test "a late departure breaks the promise" with scenarios {
-  expect_answer("tick 5 change departure: truck at 12:00", 1, """
+  expect_on_any_network("tick 5 change departure: truck at 12:00", 1, """
     No. These requirements can't all hold, and miss by 30m.
 
     line 17  departure: truck at 12:00                    so truck is no earlier than 12:00
@@ -54,7 +89,7 @@ test "a late departure breaks the promise" with scenarios {
 
 test "withdrawing the promise ends the conflict, and nothing is left of the old departure"
     with scenarios {
-  expect_answer("tick 5 change departure: truck at 12:00\ntick 40 withdraw promise", 0, """
+  expect_on_any_network("tick 5 change departure: truck at 12:00\ntick 40 withdraw promise", 0, """
     Yes, we can still make it.
 
     step     earliest  latest  slack
@@ -98,7 +133,7 @@ test "goods can't be chilled before they're packed to catch an early truck" with
     cooling: truck 30m to 3h after chill
     departure: truck at 11:00
     """
-  expect_output(order, "", 1, """
+  expect_whole_output(order, "", 1, """
     No. These requirements can't all hold, and miss by 1h.
 
     line 1  pack hours: pack from 11:30 to 12:00  so pack is no earlier than 11:30
@@ -116,7 +151,7 @@ test "'at most' offers no minute before the other step" with scenarios {
     step chill 06:00 to 14:00
     packing: chill at most 20m after pack
     """
-  expect_output(order, "", 0, """
+  expect_whole_output(order, "", 0, """
     Yes, we can still make it.
 
     step   earliest  latest  slack
@@ -133,7 +168,7 @@ test "'at most' allows the same minute" with scenarios {
     step chill 06:00 to 08:00
     packing: chill at most 0m after pack
     """
-  expect_output(order, "", 0, """
+  expect_whole_output(order, "", 0, """
     Yes, we can still make it.
 
     step   earliest  latest  slack
@@ -151,7 +186,7 @@ test "an 'at most' that's added later keeps its steps in order too" with scenari
     promise: deliver by 13:00
     tick 6 add freshness: deliver at most 5h after pick
     """
-  expect_output(order, "", 1, """
+  expect_whole_output(order, "", 1, """
     No. These requirements can't all hold, and miss by 1h.
 
     line 1  pick hours: pick from 14:00 to 16:00    so pick is no earlier than 14:00
@@ -178,7 +213,7 @@ test "'by' lets a step come first" with scenarios {
     step invoice 06:00 to 18:00
     billing: invoice by 2h after truck
     """
-  expect_output(order, "", 0, """
+  expect_whole_output(order, "", 0, """
     Yes, we can still make it.
 
     step     earliest  latest  slack
@@ -195,7 +230,7 @@ test "a conflict words a gap with no lower limit as 'by'" with scenarios {
     step invoice 14:01 to 18:00
     billing: invoice by 2h after truck
     """
-  expect_output(order, "", 1, """
+  expect_whole_output(order, "", 1, """
     No. These requirements can't all hold, and miss by 1m.
 
     line 2  invoice hours: invoice from 14:01 to 18:00  so invoice is no earlier than 14:01
@@ -213,7 +248,7 @@ test "two 'by' gaps keep steps close, in either order" with scenarios {
     wait: frozen by 15m after dry
     thaw: dry by 10m after frozen
     """
-  expect_output(order, "", 0, """
+  expect_whole_output(order, "", 0, """
     Yes, we can still make it.
 
     step    earliest  latest  slack
@@ -231,7 +266,7 @@ test "changing 'at most' to 'by' withdraws the lower limit" with scenarios {
     billing: invoice at most 2h after truck
     tick 4 change billing: invoice by 2h after truck
     """
-  expect_output(order, "--loss 50 --seed 7", 0, """
+  expect_whole_output(order, "--loss 50 --seed 7", 0, """
     Yes, we can still make it.
 
     step     earliest  latest  slack
@@ -272,8 +307,8 @@ test "a trace shows an old round's conflict arriving late, and being ignored" wi
     tick 8    delivered  pack -> truck: got #3
     """
   with_tool(() => {
-    plain = run_command("--seed 3 --delay 2", input: later_truck.utf8_lossy())
-    traced = run_command("--seed 3 --delay 2 --trace", input: later_truck.utf8_lossy())
+    plain = run_command("--seed 3 --delay 2", input: mended_conflict)
+    traced = run_command("--seed 3 --delay 2 --trace", input: mended_conflict)
     expect traced == CommandResult { stdout: "{events}\n\n{plain.stdout}" }
     expect run_groceries("tick 7 withdraw promise", "--trace").stdout
       .contains("\ntick 7    withdrawn  promise\n")
@@ -297,19 +332,10 @@ test "a message arrives twice only if --repeat asks for it" with scenarios {
   })
 }
 
-test "bad input exits with 2" with scenarios {
+test "a missing file or a bad option exits with 2" with scenarios {
   with_tool(() => {
     expect run_command("x")
       == CommandResult { exit_code: 2, stderr: "makeit: \"x\": no such file or folder\n" }
-    expect run_command("", input: "")
-      == CommandResult { exit_code: 2, stderr: "makeit: the order has no steps\n" }
-    expect run_command("", input: concat([groceries, [0xFF], ": pack by 10:00"]))
-      == CommandResult { exit_code: 2, stderr: "makeit: the order isn't UTF-8\n" }
-    expect run_groceries("due: van by 10:00") == CommandResult {
-      exit_code: 2,
-      stderr: "makeit: line 17: no step called 'van' is listed above\n",
-    }
-
     expect run_command("groceries --loss 100").exit_code == 2
     expect run_command("groceries --delay 0").exit_code == 2
     expect run_command("groceries --repeat 100").exit_code == 2
@@ -317,21 +343,24 @@ test "bad input exits with 2" with scenarios {
   })
 }
 
+test "bad input exits with 2" with scenarios {
+  expect_mistake("", "the order has no steps")
+  expect_mistake(concat([groceries, [0xFF], ": pack by 10:00"]), "the order isn't UTF-8")
+  expect_mistake("{groceries}due: van by 10:00", "line 17: no step called 'van' is listed above")
+}
+
 test "a late departure isn't lost in a comment that ends with a bare CR" with scenarios {
-  with_tool(() => {
-    expect run_groceries("# The truck is late\rtick 5 change departure: truck at 12:00\r")
-      == CommandResult {
-        exit_code: 2,
-        stderr: "makeit: line 17: the comment runs past a line break that isn't LF or CR LF\n",
-      }
-  })
+  expect_mistake(
+    "{groceries}# The truck is late\rtick 5 change departure: truck at 12:00\r",
+    "line 17: the comment runs past a line break that isn't LF or CR LF",
+  )
 }
 
 test "a damaged order is refused or answered, with no panic or hang" (
   position: u16,
   new_byte: u8?,
 ) {
-  var input = copy groceries
+  var input = copy groceries.bytes
   index = Int(position) % input.size
   if new_byte is some(byte) { input[index] = byte } else { input.truncate(index) }
   order = parser.parse(input.utf8_lossy()) catch _ { return }
@@ -348,28 +377,6 @@ test "a reader that goes away ends the tool with 141" with scenarios {
   })
 }
 
-const late_truck = """
-    step truck 09:00 to 18:00
-    step deliver 08:00 to 20:00
-    driving: deliver 1h30m to 2h30m after truck
-    departure: truck at 12:00
-    promise: deliver by 13:00
-    """
-
-// First comes just what's printed if the `allow` lines are comments, and then `remedy`, if any.
-fn expect_remedy(order: Str, more_lines: Str, remedy: Str) {
-  input = "{order.trim_end()}\n{more_lines}"
-  ending = if remedy.is_empty() { "" } else { "\n{remedy}\n" }
-  with_tool(() => {
-    for options in ["", "--trace", "--loss 60 --repeat 30 --seed 7"] {
-      plain = run_command(options, input: input.replace("\nallow ", "\n# allow "))
-      expect plain.stderr == ""
-      expect run_command(options, input: input)
-        == CommandResult { ..plain, stdout: plain.stdout + ending }
-    }
-  })
-}
-
 test "a plan mends every conflict, and not just the one that's shown" with scenarios {
   lines = """
     allow promise 6h later
@@ -378,7 +385,7 @@ test "a plan mends every conflict, and not just the one that's shown" with scena
     allow cooling 1h longer
     tick 5 change departure: truck at 16:00
     """
-  expect_remedy(groceries.utf8_lossy(), lines, """
+  expect_remedy(groceries, lines, """
     We can make it if these give:
 
     line 16  promise: deliver by 17:30             4h30m later
@@ -400,7 +407,7 @@ test "the most willing allowances are used first, and 'at' moves whole" with sce
     allow departure 25m earlier
     allow driving 15m shorter
     """
-  expect_remedy(late_truck, lines, """
+  expect_remedy(late_truck(), lines, """
     We can make it if these give:
 
     line 5  promise: deliver by 13:20  20m later
@@ -419,7 +426,7 @@ test "listing the allowances in another order changes the plan" with scenarios {
     allow departure 25m earlier
     allow promise 20m later
     """
-  expect_remedy(late_truck, lines, """
+  expect_remedy(late_truck(), lines, """
     We can make it if these give:
 
     line 3  driving: deliver 1h15m to 2h30m after truck  15m shorter
@@ -436,7 +443,7 @@ test "with no plan, a conflict is shown with its requirements widened" with scen
     allow promise 10m later
     allow departure 15m earlier
     """
-  expect_remedy(late_truck, lines, """
+  expect_remedy(late_truck(), lines, """
     Even with every allowance used in full, these can't all hold, and miss by 5m.
 
     line 4  departure: truck from 11:45 to 12:00         so truck is no earlier than 11:45
@@ -454,7 +461,7 @@ test "an allowance outlasts a change, but not a withdrawal" with scenarios {
     allow driving 30m shorter
     tick 4 change promise: deliver by 13:05
     """
-  expect_remedy(late_truck, lines, """
+  expect_remedy(late_truck(), lines, """
     We can make it if these give:
 
     line 11  promise: deliver by 13:20                    15m later
@@ -494,7 +501,7 @@ test "gaps that contradict each other can give, and 'exactly' moves whole" with 
 
 test "an allowance of 0m still applies" with scenarios {
   expect_remedy(
-    late_truck,
+    late_truck(),
     "allow promise 0m later",
     """
       Even with every allowance used in full, these can't all hold, and miss by 30m.
@@ -526,15 +533,15 @@ test "no allowance lets 'at most' put its steps the wrong way round" with scenar
 }
 
 test "nothing follows a yes" with scenarios {
-  expect_remedy(groceries.utf8_lossy(), "allow promise 6h later\nallow pick hours 1h earlier", "")
+  expect_remedy(groceries, "allow promise 6h later\nallow pick hours 1h earlier", "")
 }
 
 test "an allowance applies only if the final requirement has its end" with scenarios {
   other_limit = each("from 21:00", "by 1h after truck")
   lines = "allow promise 9h later\ntick 1 change promise: deliver {other_limit}"
-  expect_remedy(late_truck, lines, "")
+  expect_remedy(late_truck(), lines, "")
   expect_remedy(
-    late_truck,
+    late_truck(),
     "{lines}\ntick 2 change promise: deliver by 13:29",
     """
       We can make it if these give:
@@ -549,12 +556,10 @@ test "an allowance applies only if the final requirement has its end" with scena
 }
 
 test "an allowance for an end that isn't there exits with 2" with scenarios {
-  with_tool(() => {
-    expect run_command("", input: "{late_truck}\nallow promise 20m earlier") == CommandResult {
-      exit_code: 2,
-      stderr: "makeit: line 6: 'promise' has no end that can be made earlier\n",
-    }
-  })
+  expect_mistake(
+    "{late_truck()}\nallow promise 20m earlier",
+    "line 6: 'promise' has no end that can be made earlier",
+  )
 }
 
 test "a promise is put back by whole blocks" with scenarios {
@@ -562,7 +567,7 @@ test "a promise is put back by whole blocks" with scenarios {
     allow promise 2h later in blocks of 15m
     tick 5 change departure: truck at 12:07
     """
-  expect_remedy(groceries.utf8_lossy(), lines, """
+  expect_remedy(groceries, lines, """
     We can make it if these give:
 
     line 16  promise: deliver by 13:45  45m later
@@ -584,7 +589,7 @@ test "each allowance has its own blocks" with scenarios {
     allow cooling 1h longer in blocks of 1h
     tick 5 change departure: truck at 16:00
     """
-  expect_remedy(groceries.utf8_lossy(), lines, """
+  expect_remedy(groceries, lines, """
     We can make it if these give:
 
     line 16  promise: deliver by 17:30             4h30m later
@@ -601,13 +606,7 @@ test "each allowance has its own blocks" with scenarios {
 }
 
 test "when a block is more than enough, an earlier allowance gives less" with scenarios {
-  order = """
-    step truck 09:00 to 18:00
-    step deliver 08:00 to 20:00
-    driving: deliver 1h30m to 2h30m after truck
-    departure: truck at 12:05
-    promise: deliver by 13:00
-    """
+  order = late_truck(departure: "12:05")
   lines = """
     allow driving 10m shorter
     allow promise 1h later in blocks of 15m
@@ -625,13 +624,7 @@ test "when a block is more than enough, an earlier allowance gives less" with sc
 }
 
 test "blocks count from the final numbers, and not from the hour" with scenarios {
-  order = """
-    step truck 09:00 to 18:00
-    step deliver 08:00 to 20:00
-    driving: deliver 1h30m to 2h30m after truck
-    departure: truck at 12:00
-    promise: deliver by 14:00
-    """
+  order = late_truck(promise: "14:00")
   lines = """
     allow promise 1h later in blocks of 15m
     allow driving 0m shorter in blocks of 5m
@@ -690,16 +683,13 @@ test "a mistake in an allowance's blocks exits with 2" with scenarios {
     ("50m later in blocks of 15m", "the allowance isn't a whole number of blocks"),
     ("0m later in blocks of 0m", "a block has to be at least 1m"),
   )
-  order = late_truck.replace("departure: truck at 12:00\n", "")
-  with_tool(() => {
-    expect run_command("", input: "{order}\nallow promise {allowed}")
-      == CommandResult { exit_code: 2, stderr: "makeit: line 5: {problem}\n" }
-  })
+  order = late_truck().replace("departure: truck at 12:00\n", "")
+  expect_mistake("{order}\nallow promise {allowed}", "line 5: {problem}")
 }
 
 test "'at' moves whole by a block, unless that's too far" with scenarios {
   lines = "allow departure 2h earlier in blocks of 1h"
-  expect_remedy(late_truck.replace("09:00", "11:00"), lines, """
+  expect_remedy(late_truck(opens: "11:00"), lines, """
     We can make it if these give:
 
     line 4  departure: truck at 11:00  1h earlier
@@ -708,7 +698,7 @@ test "'at' moves whole by a block, unless that's too far" with scenarios {
     truck    11:00     11:00   0m
     deliver  12:30     13:00   30m
     """)
-  expect_remedy(late_truck.replace("09:00", "11:01"), lines, """
+  expect_remedy(late_truck(opens: "11:01"), lines, """
     We can make it if these give:
 
     line 4  departure: truck from 11:00 to 12:00  1h earlier
@@ -744,26 +734,19 @@ test "if two gaps can't both move whole, the more willing one does" with scenari
     """)
 }
 
-fn expect_mistake(order: Str, message: Str) {
-  with_tool(() => {
-    expect run_command("", input: order)
-      == CommandResult { exit_code: 2, stderr: "makeit: {message}\n" }
-  })
-}
-
 test "a time zone isn't read as days" with scenarios {
   problem = "has a leading zero in its days; '+' never means a time zone"
-  expect_mistake(late_truck.replace("13:00", "13:00+01"), "line 5: '13:00+01' {problem}")
+  expect_mistake(late_truck(promise: "13:00+01"), "line 5: '13:00+01' {problem}")
   expect_mistake(
-    "{late_truck.replace("13:00", "22:00")}\ntick 3 change step deliver 08:00 to 13:00+0100",
+    "{late_truck(promise: "22:00")}\ntick 3 change step deliver 08:00 to 13:00+0100",
     "line 6: '13:00+0100' {problem}",
   )
 }
 
 test "a '#' inside a word doesn't start a comment" with scenarios {
   problem = "a word can't contain '#'; put a space before a comment"
-  expect_mistake("{late_truck}\ntick 1 withdraw promise#2", "line 6: {problem}")
-  expect_mistake(late_truck.replace("13:00", "14:00#note"), "line 5: {problem}")
+  expect_mistake("{late_truck()}\ntick 1 withdraw promise#2", "line 6: {problem}")
+  expect_mistake(late_truck(promise: "14:00#note"), "line 5: {problem}")
 }
 
 test "a comment may hold a '#' or a time zone, and plain days still count" with scenarios {
@@ -777,7 +760,7 @@ test "a comment may hold a '#' or a time zone, and plain days still count" with 
     limit: deliver by 13:00+10
     tick 1 withdraw promise #2
     """
-  expect_output(order, "", 0, """
+  expect_whole_output(order, "", 0, """
     Yes, we can still make it.
 
     step     earliest  latest    slack
@@ -805,7 +788,7 @@ test "each change in one tick starts a round at its own step" with scenarios {
     tick 5 change promise2: parcel2 by 14:00
     tick 5 change promise0: parcel0 by 13:20
     """
-  expect_output(order, "", 0, """
+  expect_whole_output(order, "", 0, """
     Yes, we can still make it.
 
     step     earliest  latest  slack
@@ -874,8 +857,8 @@ test "allowances that aren't needed have no row" with scenarios {
 }
 
 test "an 'at' that stretches offers only the minutes that work" with scenarios {
-  order = late_truck.replace("09:00", "11:15") + "\nallow departure 2h earlier in blocks of 1h"
-  expect_output(order, "", 1, """
+  order = late_truck(opens: "11:15") + "\nallow departure 2h earlier in blocks of 1h"
+  expect_whole_output(order, "", 1, """
     No. These requirements can't all hold, and miss by 30m.
 
     line 4  departure: truck at 12:00                    so truck is no earlier than 12:00
@@ -908,7 +891,7 @@ test "one plan can move a gap whole by a block, stretch the next, and move a thi
     allow packing 20m longer in blocks of 20m
     allow cooling 10m longer
     """
-  expect_output(order, "", 1, """
+  expect_whole_output(order, "", 1, """
     No. These requirements can't all hold, and miss by 30m.
 
     line 3  chill hours: chill from 07:10 to 07:15  so chill is no earlier than 07:10
@@ -938,7 +921,7 @@ test "an allowance that has been spent is offered afresh" with scenarios {
     tick 5 change promise: deliver by 14:00
     tick 6 change departure: truck at 13:30
     """
-  expect_output("{late_truck}\n{lines}", "", 1, """
+  expect_whole_output("{late_truck()}\n{lines}", "", 1, """
     No. These requirements can't all hold, and miss by 1h.
 
     line 8  departure: truck at 13:30                    so truck is no earlier than 13:30
@@ -963,7 +946,7 @@ test "nothing follows a no if the only allowance is for a time that has become a
     allow promise 9h later
     tick 2 change promise: deliver by 1h after truck
     """
-  expect_output("{late_truck}\n{lines}", "", 1, """
+  expect_whole_output("{late_truck()}\n{lines}", "", 1, """
     No. These requirements can't all hold, and miss by 30m.
 
     line 3  driving: deliver 1h30m to 2h30m after truck  so deliver is no earlier than 1h30m after truck
@@ -1016,7 +999,7 @@ test "an end can't have two allowances, even if only one is in blocks" with scen
     allow promise 1h later in blocks of 15m
     allow promise 10m later
     """
-  expect_mistake("{late_truck}\n{lines}", "line 7: 'promise' is already allowed to be later")
+  expect_mistake("{late_truck()}\n{lines}", "line 7: 'promise' is already allowed to be later")
 }
 
 test "an allowance may follow a change, but a requirement may not" with scenarios {
@@ -1026,14 +1009,14 @@ test "an allowance may follow a change, but a requirement may not" with scenario
     slot: deliver by 14:00
     """
   expect_mistake(
-    "{late_truck}\n{lines}",
+    "{late_truck()}\n{lines}",
     "line 8: changes have to come last, in the order of their ticks",
   )
 }
 
 test "a mistake in the block is reported before one earlier in its line" with scenarios {
   expect_mistake(
-    "{late_truck}\nallow promise 50m sooner in blocks of 0m",
+    "{late_truck()}\nallow promise 50m sooner in blocks of 0m",
     "line 6: a block has to be at least 1m",
   )
 }
