@@ -1,11 +1,12 @@
-// These tests run the real main on a simulated machine.
+// These tests run the real main on a simulated machine. So do those in command/, which has a file
+// for each subject and uses the helpers here.
 import server/scenarios { CommandResult, run_command, start_command, write_file }
 
-const groceries: Str = embed "../examples/groceries.order"
+pub const groceries: Str = embed "../examples/groceries.order"
 const mended_conflict: Str = embed "../examples/later-truck.order"
 
 // An order that misses its promise by 30m, unless it's given other times.
-fn late_truck(opens: Str = "09:00", departure: Str = "12:00", promise: Str = "13:00") -> Text {
+pub fn late_truck(opens: Str = "09:00", departure: Str = "12:00", promise: Str = "13:00") -> Text {
   """
     step truck {opens} to 18:00
     step deliver 08:00 to 20:00
@@ -15,7 +16,7 @@ fn late_truck(opens: Str = "09:00", departure: Str = "12:00", promise: Str = "13
     """
 }
 
-fn with_tool(scene: fn()) {
+pub fn with_tool(scene: fn()) {
   scenarios.run(main, autostart: false, files: [("groceries", groceries)], scene)
 }
 
@@ -57,7 +58,7 @@ fn expect_remedy(order: Str, more_lines: Str, remedy: Str) {
 }
 
 // The order is refused with this message, and nothing else is printed.
-fn expect_mistake(order: [u8], message: Str) {
+pub fn expect_mistake(order: [u8], message: Str) {
   with_tool(() => {
     expect run_command("", input: order)
       == CommandResult { exit_code: 2, stderr: "makeit: {message}\n" }
@@ -332,30 +333,6 @@ test "a message arrives twice only if --repeat asks for it" with scenarios {
   })
 }
 
-test "a missing file or a bad option exits with 2" with scenarios {
-  with_tool(() => {
-    expect run_command("x")
-      == CommandResult { exit_code: 2, stderr: "makeit: \"x\": no such file or folder\n" }
-    expect run_command("groceries --loss 100").exit_code == 2
-    expect run_command("groceries --delay 0").exit_code == 2
-    expect run_command("groceries --repeat 100").exit_code == 2
-    expect run_command("--help").stdout.contains("usage")
-  })
-}
-
-test "bad input exits with 2" with scenarios {
-  expect_mistake("", "the order has no steps")
-  expect_mistake(concat([groceries, [0xFF], ": pack by 10:00"]), "the order isn't UTF-8")
-  expect_mistake("{groceries}due: van by 10:00", "line 17: no step called 'van' is listed above")
-}
-
-test "a late departure isn't lost in a comment that ends with a bare CR" with scenarios {
-  expect_mistake(
-    "{groceries}# The truck is late\rtick 5 change departure: truck at 12:00\r",
-    "line 17: the comment runs past a line break that isn't LF or CR LF",
-  )
-}
-
 test "a damaged order is refused or answered, with no panic or hang" (
   position: u16,
   new_byte: u8?,
@@ -555,13 +532,6 @@ test "an allowance applies only if the final requirement has its end" with scena
   )
 }
 
-test "an allowance for an end that isn't there exits with 2" with scenarios {
-  expect_mistake(
-    "{late_truck()}\nallow promise 20m earlier",
-    "line 6: 'promise' has no end that can be made earlier",
-  )
-}
-
 test "a promise is put back by whole blocks" with scenarios {
   lines = """
     allow promise 2h later in blocks of 15m
@@ -678,15 +648,6 @@ test "a block that would go past 00:00 isn't used" with scenarios {
     """)
 }
 
-test "a mistake in an allowance's blocks exits with 2" with scenarios {
-  (allowed, problem) = each(
-    ("50m later in blocks of 15m", "the allowance isn't a whole number of blocks"),
-    ("0m later in blocks of 0m", "a block has to be at least 1m"),
-  )
-  order = late_truck().replace("departure: truck at 12:00\n", "")
-  expect_mistake("{order}\nallow promise {allowed}", "line 5: {problem}")
-}
-
 test "'at' moves whole by a block, unless that's too far" with scenarios {
   lines = "allow departure 2h earlier in blocks of 1h"
   expect_remedy(late_truck(opens: "11:00"), lines, """
@@ -732,21 +693,6 @@ test "if two gaps can't both move whole, the more willing one does" with scenari
     pack   06:40     06:50   10m
     chill  07:40     07:50   10m
     """)
-}
-
-test "a time zone isn't read as days" with scenarios {
-  problem = "has a leading zero in its days; '+' never means a time zone"
-  expect_mistake(late_truck(promise: "13:00+01"), "line 5: '13:00+01' {problem}")
-  expect_mistake(
-    "{late_truck(promise: "22:00")}\ntick 3 change step deliver 08:00 to 13:00+0100",
-    "line 6: '13:00+0100' {problem}",
-  )
-}
-
-test "a '#' inside a word doesn't start a comment" with scenarios {
-  problem = "a word can't contain '#'; put a space before a comment"
-  expect_mistake("{late_truck()}\ntick 1 withdraw promise#2", "line 6: {problem}")
-  expect_mistake(late_truck(promise: "14:00#note"), "line 5: {problem}")
 }
 
 test "a comment may hold a '#' or a time zone, and plain days still count" with scenarios {
@@ -992,31 +938,4 @@ test "an overnight order is read from a file, and traced through two changes in 
     expect run_command("night.order --trace --seed 3 --delay 2")
       == CommandResult { stdout: "{output}\n" }
   })
-}
-
-test "an end can't have two allowances, even if only one is in blocks" with scenarios {
-  lines = """
-    allow promise 1h later in blocks of 15m
-    allow promise 10m later
-    """
-  expect_mistake("{late_truck()}\n{lines}", "line 7: 'promise' is already allowed to be later")
-}
-
-test "an allowance may follow a change, but a requirement may not" with scenarios {
-  lines = """
-    tick 5 withdraw promise
-    allow truck hours 1h earlier in blocks of 30m
-    slot: deliver by 14:00
-    """
-  expect_mistake(
-    "{late_truck()}\n{lines}",
-    "line 8: changes have to come last, in the order of their ticks",
-  )
-}
-
-test "a mistake in the block is reported before one earlier in its line" with scenarios {
-  expect_mistake(
-    "{late_truck()}\nallow promise 50m sooner in blocks of 0m",
-    "line 6: a block has to be at least 1m",
-  )
 }
