@@ -1,24 +1,19 @@
 #!/bin/sh
 # Thousands of changes in one tick have to take under ten seconds.
 set -eu
+. "$(dirname "$0")/helpers.sh"
 
-# One truck carries 3,000 parcels, and every promise is put back an hour.
-awk 'BEGIN {
-  print "step truck 06:00 to 18:00"
-  for (i = 0; i < 3000; i++) {
-    print "step parcel" i " 08:00 to 20:00"
-    print "driving" i ": parcel" i " at least 30m after truck"
-    print "promise" i ": parcel" i " by 13:00"
-  }
-}' > parcels
+seq 3000 | for_each 30m | truck_of_parcels > parcels
 
-# Makes a change for each parcel, whose number stands for @, and checks every window.
+# expect_windows CHANGE TRUCK_WINDOW PARCEL_WINDOW
+# Makes the change for each parcel, whose number stands for @, and checks every window.
 expect_windows() {
   echo "$1"
-  { cat parcels; seq 0 2999 | sed "s/.*/tick 5 $(echo "$1" | tr @ '&')/"; } > order
-  timeout 10 "$PROGRAM" order > out
-  tr -s ' ' < out | grep -q "^truck $2 "
-  [ "$(tr -s ' ' < out | grep -c "^parcel[0-9]* $3 ")" = 3000 ]
+  cp parcels order
+  seq 0 2999 | for_each "tick 5 $1" >> order
+  expect_exit 0 quickly "$PROGRAM" order
+  expect_rows out 1 "^truck $2 "
+  expect_rows out 3000 "^parcel[0-9]* $3 "
 }
 
 expect_windows 'change promise@: parcel@ by 14:00' '06:00 13:30' '08:00 14:00'
