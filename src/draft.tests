@@ -1,17 +1,13 @@
 import random
-import ./samples { gap, hours }
-import ./solver { has_negative_loop, longest_gaps }
+import ./samples { gap, hours, two_different }
+import ./solver { longest_gap, meets, solve }
 import ./trial { settle }
 
 const step_count = 6
 
-// The central solver numbers midnight after the steps.
+// Numbers the steps and midnight, so that any of them can be drawn.
 fn point_at(at: Size) -> Point {
   if at == step_count { :midnight } else { :step(at) }
-}
-
-fn minute_in(schedule: [Int], point: Point) -> Int {
-  if point is :step(step) { schedule[step] } else { 0 }
 }
 
 test "as its limits tighten, a draft puts a link's ends as far apart as a central solver can" {
@@ -20,22 +16,20 @@ test "as its limits tighten, a draft puts a link's ends as far apart as a centra
     var requirements =
       List.filled_by(step_count, step => hours(step, step, rng.below(40), 40 + rng.below(40)))
     for _ in 0..rng.below(9) {
-      from = rng.below(step_count)
-      to = (from + 1 + rng.below(step_count - 1)) % step_count
+      (from, to) = two_different(edit rng, step_count)
       requirements.push(gap(requirements.size, from, to, rng.below(10), 10 + rng.below(20)))
     }
 
     verdict = settle(requirements, step_count)
-    expect (verdict is :conflict(_)) == has_negative_loop(longest_gaps(requirements, step_count))
+    expect (verdict is :conflict(_)) == (solve(requirements, step_count) is none)
     :workable(windows) = verdict else continue
 
     workable += 1
     var draft = Draft(requirements, windows.earliest)
     for minutes in [100, rng.below(20), -rng.below(20), rng.below(40), 100] {
-      from = rng.below(step_count + 1)
-      to = (from + 1 + rng.below(step_count)) % (step_count + 1)
+      (from, to) = two_different(edit rng, step_count + 1)
       link = Link { line: 99, from: point_at(from), to: point_at(to), minutes }
-      best = min(longest_gaps(requirements, step_count)[from][to], minutes)
+      best = min(longest_gap(requirements, step_count, link.from, link.to), minutes)
       expect draft.approach(link) == minutes - best
 
       draft.add(Link { ..link, minutes: best })
@@ -48,10 +42,7 @@ test "as its limits tighten, a draft puts a link's ends as far apart as a centra
         most: none,
       })
 
-      for rule in requirements {
-        apart = minute_in(draft.schedule, rule.to) - minute_in(draft.schedule, rule.from)
-        expect (rule.least else apart) <= apart <= (rule.most else apart)
-      }
+      expect requirements.all(rule => meets(draft.schedule, rule))
     }
   }
 

@@ -1,7 +1,7 @@
 import random
 import ./allowance { Allowance, Direction }
-import ./samples { gap, hours }
-import ./solver { has_negative_loop, longest_gaps }
+import ./samples { gap, hours, two_different }
+import ./solver { solve }
 
 const step_count = 4
 
@@ -9,8 +9,7 @@ const step_count = 4
 fn random_order(edit rng: random.Rng, largest_block: Int) -> Order {
   var order = Order { steps: List.filled_by(step_count, step => "s{step}") }
   for line in 0..step_count + 1 + rng.below(3) {
-    from = rng.below(step_count)
-    to = (from + 1 + rng.below(step_count - 1)) % step_count
+    (from, to) = two_different(edit rng, step_count)
     least = rng.below(4)
     (requirement, directions) = if line < step_count {
       (hours(line, line, least, least + rng.below(4)), [Direction.earlier, :later])
@@ -55,7 +54,7 @@ fn first_workable_plan(order: Order) -> List<Int>? {
   var amounts = List.filled(order.allowances.size, 0)
   loop {
     if after_using(order, amounts) is some(requirements) {
-      if not has_negative_loop(longest_gaps(requirements, step_count)) { return amounts }
+      if solve(requirements, step_count) is not none { return amounts }
     }
 
     var wheel = 0
@@ -84,10 +83,7 @@ fn expect_best_plan(seed: Int, largest_block: Int) -> List<Give>? {
   used = gives.filter(give => give.minutes > 0)
   var amended = copy order.requirements
   for give in used { amended[give.requirement.line] = give.amended() }
-  most = longest_gaps(amended, step_count)
-  expect not has_negative_loop(most)
-  expect windows.latest == most[step_count][..step_count]
-  expect windows.earliest == most[..step_count].map(row => -row[step_count])
+  expect solve(amended, step_count) == windows
 
   // Equal ends part only where a block would carry the requirement too far.
   for give in used {
@@ -95,7 +91,7 @@ fn expect_best_plan(seed: Int, largest_block: Int) -> List<Give>? {
     if give.requirement.least != give.requirement.most or row.least == row.most { continue }
     limit = if give.direction is :earlier | :shorter { row.least } else { row.most }
     moved_whole = Requirement { ..row, least: limit, most: limit }
-    expect give.block > 1 and has_negative_loop(longest_gaps(amended + [moved_whole], step_count))
+    expect give.block > 1 and solve(amended + [moved_whole], step_count) is none
   }
 
   used

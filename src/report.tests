@@ -1,9 +1,9 @@
 import random
 import ./parser
 import ./requirement { Minutes }
-import ./samples { gap, hours }
+import ./samples { gap, hours, two_different }
 import ./simulation { Conditions }
-import ./solver { has_negative_loop, longest_gaps }
+import ./solver { solve }
 
 test "a requirement is shown as it would be written" {
   text = "due: pack " + each(
@@ -62,8 +62,7 @@ fn Draft.state_hours(edit self, edit rng: random.Rng, prefix: Str, step: Size) {
 
 fn Draft.state_limit(edit self, edit rng: random.Rng, prefix: Str, name: Str) {
   line = @lines.size + 1
-  step = rng.below(names.size)
-  other = (step + 1 + rng.below(names.size - 1)) % names.size
+  (step, other) = two_different(edit rng, names.size)
   after = "after {names[other]}"
   time = 30 * rng.below(120)
   low: Minutes = 5 * rng.below(60)
@@ -107,9 +106,7 @@ fn random_draft(edit rng: random.Rng) -> Draft {
   draft
 }
 
-fn can_all_hold(requirements: [Requirement]) -> Bool {
-  not has_negative_loop(longest_gaps(requirements, names.size))
-}
+fn can_all_hold(requirements: [Requirement]) -> Bool { solve(requirements, names.size) is not none }
 
 // Columns are at least two spaces apart.
 fn cells(row: Str) -> List<Text> {
@@ -118,9 +115,9 @@ fn cells(row: Str) -> List<Text> {
 
 fn expect_windows(rows: [List<Text>], requirements: [Requirement]) {
   expect rows.size == names.size + 1
-  most = longest_gaps(requirements, names.size)
+  windows = solve(requirements, names.size) else panic("windows were printed for a conflict")
   for step, name in names {
-    (earliest, latest) = (-most[step][names.size], most[names.size][step])
+    (earliest, latest) = (windows.earliest[step], windows.latest[step])
     expect rows[step + 1] == [name, clock(earliest), clock(latest), span(latest - earliest)]
   }
 }

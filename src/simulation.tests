@@ -1,16 +1,12 @@
 import ./order { Change }
 import ./requirement { Minutes, Point, Requirement }
-import ./samples { gap, hours, three_steps }
-import ./solver { has_negative_loop, longest_gaps }
+import ./samples { departing_at, gap, hours, three_steps, two_different }
+import ./solver { meets, solve }
 import ./verdict { Reason }
 
 // The model tries every schedule of four steps in a day of eight minutes.
 const step_count = 4
 const day_length = 8
-
-fn minute_in(schedule: [Int], point: Point) -> Int {
-  if point is :step(step) { schedule[step] } else { 0 }
-}
 
 fn workable_schedules(requirements: [Requirement]) -> List<[Int; step_count]> {
   var found = List<[Int; step_count]>()
@@ -21,12 +17,7 @@ fn workable_schedules(requirements: [Requirement]) -> List<[Int; step_count]> {
       rest /= day_length
     }
 
-    works = requirements.all(rule => {
-      apart = minute_in(schedule, rule.to) - minute_in(schedule, rule.from)
-      (rule.least else apart) <= apart <= (rule.most else apart)
-    })
-
-    if works { found.push(schedule) }
+    if requirements.all(rule => meets(schedule, rule)) { found.push(schedule) }
   }
 
   found
@@ -47,8 +38,7 @@ fn random_requirement(edit rng: random.Rng, slot: Size, line: Size) -> Requireme
     return Requirement { ..hours(line, slot, rng.below(4), day_length - 1 - rng.below(4)), name }
   }
 
-  from = rng.below(step_count)
-  to = (from + 1 + rng.below(step_count - 1)) % step_count
+  (from, to) = two_different(edit rng, step_count)
   least: Minutes? = if rng.chance(0.7) { rng.below(4) - 1 } else { none }
   most: Minutes? = if rng.chance(0.7) { (least else 0) + rng.below(4) } else { none }
   Requirement { ..gap(line, from, to, least, most), name }
@@ -209,7 +199,7 @@ fn delayed_truck(tick: Size) -> Order {
   Order {
     steps: ["pick", "pack", "truck"],
     requirements: three_steps(100, 300),
-    changes: [Change { tick, name: "r3", replacement: hours(3, 2, 400, 400) }],
+    changes: [departing_at(400, tick)],
   }
 }
 
@@ -300,8 +290,7 @@ fn tangled_requirement(edit rng: random.Rng, hidden: [Int], slot: Size, line: Si
     return Requirement { ..hours(line, slot, opens, hidden[slot] + rng.below(200)), name }
   }
 
-  from = rng.below(tangled_steps)
-  to = (from + 1 + rng.below(tangled_steps - 1)) % tangled_steps
+  (from, to) = two_different(edit rng, tangled_steps)
   middle = hidden[to] - hidden[from] + if rng.chance(0.05) { 25 } else { 0 }
   Requirement { ..gap(line, from, to, middle - rng.below(10), middle + rng.below(10)), name }
 }
@@ -329,18 +318,14 @@ test "on tangled orders, the nodes agree with a central solver" {
   for seed in 0..3000 {
     order = tangled_order(edit rng)
     conditions = random_conditions(edit rng, seed)
-    most = longest_gaps(final_requirements(order), tangled_steps)
-    midnight = tangled_steps
-    is_workable = not has_negative_loop(most)
+    solved = solve(final_requirements(order), tangled_steps)
     match run_unwatched(order, conditions).verdict {
       :workable(windows) => {
         workable += 1
-        expect is_workable
-        expect windows.latest == most[midnight][..midnight]
-        expect windows.earliest == most[..midnight].map(row => -row[midnight])
+        expect solved == windows
       }
       :conflict(reasons) => {
-        expect not is_workable
+        expect solved is none
         expect_simple_loop(reasons)
       }
     }
