@@ -91,6 +91,7 @@ pub fn parse(text: Str) -> Order {
 
   var parser = Parser {}
   for line in text.trim_prefix("\u{FEFF}").lines() {
+    parser.line += 1
     parser.read_line(line) catch problem { fail Invalid.line(parser.line, problem) }
   }
 
@@ -101,28 +102,20 @@ pub fn parse(text: Str) -> Order {
 fn Parser.read_line(edit self, line: Str) {
   claim if succeeds { keeps_words_whole(line) }
 
-  @line += 1
-  (content, comment) = line.cut('#')
-  if comment is some(text) {
-    if content.bytes.last() is some(byte) and not byte.is_space() { fail Problem.hash_in_word }
-    if hides_a_line(text) { fail Problem.line_in_comment }
-  }
-
-  words = content.words().list()
+  words = without_comment(line).words().list()
   match words {
     [] => {}
     ["tick", ..] => @read_change(words[1..])
-    ["allow", .., "in", "blocks", "of", block] =>
-      @read_allowance(words[1..words.size - 4], read_block(block))
-    ["allow", ..] => @read_allowance(words[1..], 1)
-    else => {
-      if not @order.changes.is_empty() { fail Problem.out_of_order }
-      if words is ["step", name, ..] { @order.steps.push(read_name(name)) }
-      requirement = @read_statement(words)
-      @introduce(requirement)
-      @order.requirements.push(requirement)
-    }
+    ["allow", ..] => @add_allowance(read_allowance(words[1..]))
+    else => @read_opening_statement(words)
   }
+}
+
+fn without_comment(line: Str) -> Str {
+  (content, some(comment)) = line.cut('#') else return line
+  if content.bytes.last() is some(byte) and not byte.is_space() { fail Problem.hash_in_word }
+  if hides_a_line(comment) { fail Problem.line_in_comment }
+  content
 }
 
 // An editor may start a new line at any of these, so what follows can't be skipped as a comment.
@@ -134,6 +127,15 @@ fn hides_a_line(comment: Str) -> Bool {
   }
 
   false
+}
+
+// A step or a requirement that the order starts with, before any change.
+fn Parser.read_opening_statement(edit self, words: [Str]) {
+  if not @order.changes.is_empty() { fail Problem.out_of_order }
+  if words is ["step", name, ..] { @order.steps.push(read_name(name)) }
+  requirement = @read_statement(words)
+  @introduce(requirement)
+  @order.requirements.push(requirement)
 }
 
 fn Parser.read_change(edit self, words: [Str]) {
@@ -162,23 +164,32 @@ fn Parser.read_change(edit self, words: [Str]) {
   }
 }
 
-fn Parser.read_allowance(edit self, words: [Str], block: Block) {
-  name: Text = match words {
-    [label, _, _] => label
-    [step, "hours", _, _] => hours_name(step)
+// Reads what follows `allow`, such as `pack hours 2h later in blocks of 30m`.
+fn read_allowance(words: [Str]) -> Allowance {
+  block: Block = if words is [.., "in", "blocks", "of", size] { read_block(size) } else { 1 }
+  (name, amount, way) = match words {
+    [label, amount, way] | [label, amount, way, "in", "blocks", "of", _] =>
+      (Text(label), amount, way)
+    [step, "hours", amount, way] | [step, "hours", amount, way, "in", "blocks", "of", _] =>
+      (hours_name(step), amount, way)
     else => fail Problem.not_an_allowance
   }
 
-  direction = Direction.from_name(words[words.size - 1]) else fail Problem.not_an_allowance
-  minutes = read_duration(words[words.size - 2])
+  direction = Direction.from_name(way) else fail Problem.not_an_allowance
+  minutes = read_duration(amount)
   if minutes % block != 0 { fail Problem.not_whole_blocks }
+  Allowance { name, direction, minutes, block }
+}
+
+fn Parser.add_allowance(edit self, allowance: Allowance) {
+  Allowance { name, direction, .. } = allowance
   requirement = @in_force.get(name) else fail Problem.not_in_force(name)
   if direction.side_of(requirement) is none { fail Problem.no_such_end(name, direction) }
   if @order.allowances.any(other => other.name == name and other.direction == direction) {
     fail Problem.already_allowed(name, direction)
   }
 
-  @order.allowances.push(Allowance { name, direction, minutes, block })
+  @order.allowances.push(allowance)
 }
 
 // `withdraw` takes one word, so the space in this name keeps a step from losing its hours.
@@ -227,31 +238,35 @@ fn Parser.find_step(self, name: Str) -> Point {
   :step(@order.steps.find(name) else fail Problem.unknown_step(name))
 }
 
-fn read_times(words: [Str]) -> (Minutes?, Minutes?) {
+// A requirement's `least` and `most`.
+type Limits = (Minutes?, Minutes?)
+
+fn read_times(words: [Str]) -> Limits {
   match words {
-    ["at", time] => (read_time(time), read_time(time))
+    ["at", time] => exactly(read_time(time))
     ["by", last] => (none, read_time(last))
     ["from", first] => (read_time(first), none)
-    ["from", first, "to", last] => {
-      if read_time(first) > read_time(last) { fail Problem.backward_times }
-      (read_time(first), read_time(last))
-    }
+    ["from", first, "to", last] => between(read_time(first), read_time(last), :backward_times)
     else => fail Problem.not_a_requirement
   }
 }
 
-fn read_gap(words: [Str]) -> (Minutes?, Minutes?) {
+fn read_gap(words: [Str]) -> Limits {
   match words {
-    ["exactly", gap] => (read_duration(gap), read_duration(gap))
+    ["exactly", gap] => exactly(read_duration(gap))
     ["at", "most", most] => (0, read_duration(most))
     ["by", most] => (none, read_duration(most))
     ["at", "least", least] => (read_duration(least), none)
-    [least, "to", most] => {
-      if read_duration(least) > read_duration(most) { fail Problem.backward_gap }
-      (read_duration(least), read_duration(most))
-    }
+    [least, "to", most] => between(read_duration(least), read_duration(most), :backward_gap)
     else => fail Problem.not_a_requirement
   }
+}
+
+fn exactly(minutes: Minutes) -> Limits { (minutes, minutes) }
+
+fn between(least: Minutes, most: Minutes, if_backward: Problem) -> Limits {
+  if least > most { fail if_backward }
+  (least, most)
 }
 
 fn read_time(word: Str) -> Minutes {
