@@ -9,6 +9,7 @@ pub type Draft {
   claim is_filed(@links_from, @schedule.size)
   claim are_met(@links_from, @schedule)
 
+// Where a point is in a list that has an item for each: midnight first, and then the steps.
 fn slot_of(point: Point) -> Int {
   if point is :step(step) { step + 1 } else { 0 }
 }
@@ -66,81 +67,90 @@ pub fn Draft.approach(edit self, link: Link) -> Int {
   }
 
   if link.slack_in(@schedule) >= 0 { return 0 }
-  delays = @delays_after(link.to, -link.slack_in(@schedule))
+  put_off = @postponements_after(link.to, -link.slack_in(@schedule))
 
   // Times count from midnight, so putting that off makes every step earlier.
-  @schedule = List.filled_by(@schedule.size, step => @schedule[step] + delays[step + 1] - delays[0])
+  @schedule = List.filled_by(@schedule.size, step => {
+    @schedule[step] + put_off[slot_of(:step(step))] - put_off[slot_of(:midnight)]
+  })
+
   max(-link.slack_in(@schedule), 0)
 }
 
 // How long each point has to be put off, by its slot, if `start` is put off by `minutes`.
-fn Draft.delays_after(self, start: Point, minutes: Int) -> List<Int> {
+fn Draft.postponements_after(self, start: Point, minutes: Int) -> List<Int> {
   proved require start.is_among(@schedule.size) and minutes > 0
   claim result.size == @links_from.size and result[slot_of(start)] >= minutes
   claim every slot in 0..result.size { @has_passed_on(slot, result) }
   claim @are_forced(result, start, minutes)
 
-  var delays = List.filled(@links_from.size, 0), waiting = Heap<Delay>()
-  delays[slot_of(start)] = minutes
-  waiting.push(Delay { slot: slot_of(start), minutes }, is_longer)
+  var put_off = List.filled(@links_from.size, 0), waiting = Heap<Postponement>()
+  put_off[slot_of(start)] = minutes
+  waiting.push(Postponement { slot: slot_of(start), minutes }, is_longer)
 
-  // A delay only shrinks as it's passed on. So if the longest goes first, each point goes once.
-  while waiting.pop(is_longer) is some(delay) {
+  // A postponement only shrinks as it's passed on, so taking the longest first visits a point once.
+  while waiting.pop(is_longer) is some(longest) {
     invariant (every other in waiting.items() { other.minutes > 0 })
-      and every other in delays { other >= 0 }
-    invariant every slot in 0..delays.size {
-      @has_passed_on(slot, delays) or waiting.items().has(Delay { slot, minutes: delays[slot] })
+      and every other in put_off { other >= 0 }
+    invariant every slot in 0..put_off.size {
+      @has_passed_on(slot, put_off)
+        or waiting.items().has(Postponement { slot, minutes: put_off[slot] })
     }
 
-    if delay.minutes != delays[delay.slot] { continue }
-    links = @links_from[delay.slot]
+    if longest.minutes != put_off[longest.slot] { continue }
+    links = @links_from[longest.slot]
     for at, link in links {
-      invariant delays[slot_of(start)] >= minutes and @are_forced(delays, start, minutes)
+      invariant put_off[slot_of(start)] >= minutes and @are_forced(put_off, start, minutes)
       invariant (every other in waiting.items() { other.minutes > 0 })
-        and every other in delays { other >= 0 }
-      invariant delays[delay.slot] == delay.minutes
-      invariant every done in links[..at] { @still_meets(done, delays) }
-      invariant every slot in 0..delays.size {
-        slot == delay.slot
-          or @has_passed_on(slot, delays)
-          or waiting.items().has(Delay { slot, minutes: delays[slot] })
+        and every other in put_off { other >= 0 }
+      invariant put_off[longest.slot] == longest.minutes
+      invariant every done in links[..at] { @still_meets(done, put_off) }
+      invariant every slot in 0..put_off.size {
+        slot == longest.slot
+          or @has_passed_on(slot, put_off)
+          or waiting.items().has(Postponement { slot, minutes: put_off[slot] })
       }
 
-      next = Delay { slot: slot_of(link.to), minutes: delay.minutes - link.slack_in(@schedule) }
-      if next.minutes > delays[next.slot] {
-        delays[next.slot] = next.minutes
+      next = Postponement {
+        slot: slot_of(link.to),
+        minutes: longest.minutes - link.slack_in(@schedule),
+      }
+
+      if next.minutes > put_off[next.slot] {
+        put_off[next.slot] = next.minutes
         waiting.push(next, is_longer)
       }
     }
   }
 
-  delays
+  put_off
 }
 
-data Delay { slot: Int, minutes: Int }
+// The point in `slot` has to be put off by `minutes`.
+data Postponement { slot: Int, minutes: Int }
 
-fn is_longer(one: Delay, other: Delay) -> Bool { one.minutes > other.minutes }
+fn is_longer(one: Postponement, other: Postponement) -> Bool { one.minutes > other.minutes }
 
-// With these delays, every link from the point in `slot` is still met.
-spec fn Draft.has_passed_on(self, slot: Int, delays: [Int]) -> Bool {
+// With the points put off this much, every link from the point in `slot` is still met.
+spec fn Draft.has_passed_on(self, slot: Int, put_off: [Int]) -> Bool {
   links = @links_from.get(slot) else return true
-  every link in links { @still_meets(link, delays) }
+  every link in links { @still_meets(link, put_off) }
 }
 
-spec fn Draft.still_meets(self, link: Link, delays: [Int]) -> Bool {
-  @delayed(link.from, delays) + link.minutes <= @delayed(link.to, delays)
+spec fn Draft.still_meets(self, link: Link, put_off: [Int]) -> Bool {
+  @postponed_time(link.from, put_off) + link.minutes <= @postponed_time(link.to, put_off)
 }
 
-spec fn Draft.delayed(self, point: Point, delays: [Int]) -> Int {
-  time_of(@schedule, point) + (delays.get(slot_of(point)) else 0)
+spec fn Draft.postponed_time(self, point: Point, put_off: [Int]) -> Int {
+  time_of(@schedule, point) + (put_off.get(slot_of(point)) else 0)
 }
 
-// Measured from `start`, no schedule within the limits has a delayed point any earlier.
-spec fn Draft.are_forced(self, delays: [Int], start: Point, minutes: Int) -> Bool {
+// Measured from `start`, no schedule within the limits has a postponed point any earlier.
+spec fn Draft.are_forced(self, put_off: [Int], start: Point, minutes: Int) -> Bool {
   every other: [Int] {
     every point: Point {
-      if @allows(other) and delays.get(slot_of(point)) is some(delay) and delay != 0 {
-        time_of(@schedule, point) + delay - (time_of(@schedule, start) + minutes)
+      if @allows(other) and put_off.get(slot_of(point)) is some(later_by) and later_by != 0 {
+        time_of(@schedule, point) + later_by - (time_of(@schedule, start) + minutes)
           <= time_of(other, point) - time_of(other, start)
       }
     }

@@ -28,8 +28,10 @@ fn take_turns(edit network: Network, steps: [Size]) {
   }
 }
 
-// Lists the steps along the gaps that have no slack at this end of their windows, since those
-// pass a new bound on. Once there's a conflict, it only has to spread down the order's own list.
+// Chooses the order of the next turns, so that a bound travels far in one pass however the steps
+// were listed. A gap is tight if it has no slack when every step is at this `end` of its window.
+// It passes a new bound straight on, so its two steps should take their turns one after the other.
+// Once there's a conflict, that only has to spread, and the order's own list of steps will do.
 fn along_tight_gaps(network: Network, end: fn(Window) -> Int) -> List<Size> {
   steps = network.nodes.map(node => node.step)
   var times = List<Int>()
@@ -46,8 +48,10 @@ fn along_tight_gaps(network: Network, end: fn(Window) -> Int) -> List<Size> {
     }
   })
 
+  // A postorder follows each run of tight gaps to its end, and lists its steps on the way back.
   // allow(slow-guard): checking the steps costs less than visiting them.
-  tight.postorder(steps).map(step => step)
+  turns = tight.postorder(steps)
+  turns.map(step => Size(step))  // The graph numbers its nodes with u32s.
 }
 
 // The windows of requirements that are known to be workable.
