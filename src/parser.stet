@@ -166,6 +166,7 @@ fn Parser.read_change(edit self, words: [Str]) {
 
 // Reads what follows `allow`, such as `pack hours 2h later in blocks of 30m`.
 fn read_allowance(words: [Str]) -> Allowance {
+  // The block is read first, so a mistake in it is reported before any other in the line.
   block: Block = if words is [.., "in", "blocks", "of", size] { read_block(size) } else { 1 }
   (name, amount, way) = match words {
     [label, amount, way] | [label, amount, way, "in", "blocks", "of", _] =>

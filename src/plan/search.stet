@@ -93,7 +93,8 @@ fn move_whole_or_stretch(edit plan: List<Give>, edit draft: Draft, requirements:
   }
 }
 
-// What's required once the plan has been carried out.
+// What's required once the plan has been carried out. This is checked against `as_printed`, so it
+// mustn't share code with it.
 fn carried_out(plan: [Give], requirements: [Requirement]) -> List<Requirement> {
   claim result == as_printed(plan, requirements)
 
